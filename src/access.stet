@@ -1,0 +1,40 @@
+// Who is calling, and which rows they may reach. A statement takes each table from one of these
+// functions. Everyone in the shop may read the book, but a table can only be written through a
+// function that takes the caller who may do so.
+
+import keys
+import sql
+import server/auth
+import server/http { SignedIn, Staff }
+import server/row_ids
+import server/tables
+
+// ## Callers
+
+// In order of rank, since the library knows a role by its number.
+pub type Role = helper | owner
+
+// The owner or a helper.
+pub type Worker = SignedIn<Text>
+pub type Owner = Staff<Text>
+
+// The owner's token is a setting.
+pub fn sign_in(request: http.SignInRequest, owner_token: keys.Key) -> auth.SignIn<Text> {
+  proof = auth.verify_key("OWNER_TOKEN", request.bearer(), owner_token) catch e {
+    return auth.key_unavailable(e)
+  }
+
+  auth.by_proof_lookup(proof, _ => :found("owner", Int(Role.owner)))
+}
+
+// ## Products
+
+pub type Products {}
+Products is tables.Shared { name = "product" }
+
+pub Products is row_ids.Table {
+  Key = Int
+  fn column() -> row_ids.Column { Products.whole().ids_in("id") }
+}
+
+pub fn products_to_edit(_: Owner) -> sql.Writable<Products, sql.Everyone> { Products.rows() }
