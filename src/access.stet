@@ -18,14 +18,35 @@ pub type Role = helper | owner
 pub type Worker = SignedIn<Text>
 pub type Owner = Staff<Text>
 
-// The owner's token is a setting.
+data TokenHolder is sql.Row { id: Int }
+
+// The owner's token is a setting. A helper's is stored, as its hash.
 pub fn sign_in(request: http.SignInRequest, owner_token: keys.Key) -> auth.SignIn<Text> {
   proof = auth.verify_key("OWNER_TOKEN", request.bearer(), owner_token) catch e {
     return auth.key_unavailable(e)
   }
 
-  auth.by_proof_lookup(proof, _ => :found("owner", Int(Role.owner)))
+  if proof is not none {
+    return auth.by_proof_lookup(proof, _ => :found("owner", Int(Role.owner)))
+  }
+
+  auth.by_hash(request.bearer(), hash => {
+    helper = Helpers.whole().find_by_token<TokenHolder>("token_hash", hash) else return :unknown
+    :found("{helper.id}", Int(Role.helper))
+  })
 }
+
+// ## Helpers
+
+pub type Helpers {}
+Helpers is tables.Shared { name = "helper" }
+
+pub Helpers is row_ids.Table {
+  Key = Int
+  fn column() -> row_ids.Column { Helpers.whole().ids_in("id") }
+}
+
+pub fn helpers(_: Owner) -> sql.Writable<Helpers, sql.Everyone> { Helpers.rows() }
 
 // ## Products
 

@@ -14,5 +14,9 @@ pub Migrations is db.Schema {
       "create_product",
       "create table product (id bigserial primary key, name text not null)",
     ),
+    db.step(
+      "create_helper",
+      "create table helper (id bigserial primary key, name text not null, token_hash bytea unique)",
+    ),
   ]
 }

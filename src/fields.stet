@@ -1,5 +1,9 @@
 // The kinds of value that several routes share.
 import unicode
+import server/owned
 
 pub type Name = Text
   where it.char_count() <= 100 and not unicode.trim(it).is_empty(), "must have 1 to 100 characters"
+
+// Reads a list's `after` and `limit` from the query string.
+pub type Paging = owned.Wanted<100>

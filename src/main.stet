@@ -10,10 +10,12 @@ import server/db { Db }
 import server/http
 import ./access { Role }
 import ./database
+import ./helpers
 import ./products
 
 fn add_routes(edit router: http.Router<Text>) {
   products.add_routes(edit router)
+  helpers.add_routes(edit router)
   router.health("/healthz", () => true)
 }
 
