@@ -58,4 +58,23 @@ pub Products is row_ids.Table {
   fn column() -> row_ids.Column { Products.whole().ids_in("id") }
 }
 
+pub fn products() -> sql.Rows<Products> { Products.rows().read_only() }
 pub fn products_to_edit(_: Owner) -> sql.Writable<Products, sql.Everyone> { Products.rows() }
+
+// ## Packs
+
+pub type Packs {}
+
+// A pack never changes its size, since its prices and counts would then mean something else.
+Packs is tables.Shared {
+  name = "pack"
+  fixed = ["product_id", "pieces"]
+}
+
+pub Packs is row_ids.Table {
+  Key = Int
+  fn column() -> row_ids.Column { Packs.whole().ids_in("id") }
+}
+
+pub fn packs() -> sql.Rows<Packs> { Packs.rows().read_only() }
+pub fn packs_to_edit(_: Owner) -> sql.Writable<Packs, sql.Everyone> { Packs.rows() }

@@ -18,5 +18,16 @@ pub Migrations is db.Schema {
       "create_helper",
       "create table helper (id bigserial primary key, name text not null, token_hash bytea unique)",
     ),
+    db.step(
+      "create_pack",
+      """
+        create table pack (
+          id bigserial primary key,
+          product_id bigint not null references product on delete cascade,
+          pieces bigint not null check (pieces between 1 and 1000000),
+          is_sealed boolean not null,
+          unique (product_id, pieces))
+        """,
+    ),
   ]
 }

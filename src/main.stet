@@ -11,11 +11,13 @@ import server/http
 import ./access { Role }
 import ./database
 import ./helpers
+import ./packs
 import ./products
 
 fn add_routes(edit router: http.Router<Text>) {
   products.add_routes(edit router)
   helpers.add_routes(edit router)
+  packs.add_routes(edit router)
   router.health("/healthz", () => true)
 }
 

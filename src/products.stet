@@ -1,25 +1,59 @@
 // The products that the shop sells.
+import error
 import json { Json }
 import sql { Row }
-import server/db { Tx }
+import server/db { Page, Tx }
 import server/http { Created }
 import server/row
 import server/row_ids { Id }
 import server/verbs { Verbs }
-import ./access { Owner, Products }
-import ./fields { Name }
+import ./access { Owner, Products, Worker }
+import ./fields { Name, Paging }
+import ./packs { Pack }
 
-pub fn add_routes(edit router: http.Router<Text>) { router.change("POST /products", add_product) }
+pub fn add_routes(edit router: http.Router<Text>) {
+  router.read("GET /products", list_products)
+  router.query("GET /products/:id", show_product)
+  router.change("POST /products", add_product)
+  router.change("PUT /products/:id", rename_product)
+  router.change("DELETE /products/:id", delete_product)
+}
 
 data Product is Json, Row { id: Id<Products>, name: Text }
+data Search is http.Query { name: Name? = none }
+
+fn list_products(_: Worker, search: Search, paging: Paging) -> Page<Product> {
+  var rows = access.products()
+  if search.name is some(part) {
+    rows = rows.where("name ilike '%' || {db.escape_like(part)} || '%'")
+  }
+
+  db.page<Product>(rows, "id", paging.page())
+}
+
+data Details is Json { id: Id<Products>, name: Text, packs: List<Pack> }
+
+fn show_product(_: Worker, edit tx: Tx, id: Int) -> Details {
+  product = error.found(tx.find<Product>(access.products(), id))
+  Details { id: product.id, name: product.name, packs: packs.of_product(edit tx, id) }
+}
+
 data NewProduct is Json { name: Name }
 
 fn add_product(owner: Owner, edit tx: Tx, new: NewProduct) -> Created<Product> {
-  Created(
-    row.required(
-      tx.execute_one<Product>(
-        "insert into {access.products_to_edit(owner)} (name) values ({new.name}) returning *"
-      )
-    )
+  added = tx.execute_one<Product>(
+    "insert into {access.products_to_edit(owner)} (name) values ({new.name}) returning *"
   )
+  Created(row.required(added))
+}
+
+fn rename_product(owner: Owner, edit tx: Tx, id: Int, new: NewProduct) -> Product {
+  renamed = tx.execute_one<Product>(
+    "update {access.products_to_edit(owner)} set name = {new.name} where id = {id} returning *"
+  )
+  error.found(renamed)
+}
+
+fn delete_product(owner: Owner, edit tx: Tx, id: Int) {
+  tx.must_change("delete from {access.products_to_edit(owner)} where id = {id}")
 }

@@ -27,3 +27,12 @@ pub fn add_helper(name: Str) -> TestClient {
   id = owner().post("/helpers", json.object().put("name", name).finish()).int_at("id")
   with_token(name, owner().post("/helpers/{id}/token", "").text_at("token"))
 }
+
+pub fn add_product(name: Str) -> Int {
+  owner().post("/products", json.object().put("name", name).finish()).int_at("id")
+}
+
+pub fn add_pack(product_id: Int, pieces: Int, is_sealed: Bool = true) -> Int {
+  body = json.object().put("pieces", pieces).put("is_sealed", is_sealed).finish()
+  owner().post("/products/{product_id}/packs", body).int_at("id")
+}

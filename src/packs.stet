@@ -1,0 +1,50 @@
+// The sizes that a product comes in, such as one sachet, a strip of 12 and a box of 144.
+import error
+import json { Json }
+import sql { Row }
+import server/db { Tx }
+import server/http { Created }
+import server/row_ids { Id }
+import server/verbs { Verbs }
+import ./access { Owner, Packs }
+import ./counting { PackSize }
+
+pub fn add_routes(edit router: http.Router<Text>) {
+  router.change("POST /products/:product_id/packs", add_pack)
+  router.change("PUT /packs/:id", set_sealing)
+  router.change("DELETE /packs/:id", delete_pack)
+}
+
+// A sealed pack is only sold whole. Any other may be opened, and its pieces sold loose.
+pub data Pack { id: Id<Packs>, product_id: Int, pieces: PackSize, is_sealed: Bool }
+pub Pack is Json
+pub Pack is Row
+
+pub fn of_product(edit tx: Tx, product_id: Int) -> List<Pack> {
+  tx.all<Pack>("select * from {access.packs()} where product_id = {product_id} order by pieces")
+}
+
+data NewPack is Json { pieces: PackSize, is_sealed: Bool }
+
+fn add_pack(owner: Owner, edit tx: Tx, product_id: Int, new: NewPack) -> Created<Pack> {
+  _ = error.found(tx.one<Int>("select id from {access.products()} where id = {product_id}"))
+  added = tx.execute_one<Pack>("""
+    insert into {access.packs_to_edit(owner)} (product_id, pieces, is_sealed)
+    values ({product_id}, {new.pieces}, {new.is_sealed})
+    on conflict (product_id, pieces) do nothing returning *
+    """)
+  Created(added else fail error.conflict("the product has a pack of that size", code: "size_taken"))
+}
+
+data Sealing is Json { is_sealed: Bool }
+
+fn set_sealing(owner: Owner, edit tx: Tx, id: Int, sealing: Sealing) -> Pack {
+  error.found(tx.execute_one<Pack>("""
+    update {access.packs_to_edit(owner)} set is_sealed = {sealing.is_sealed}
+    where id = {id} returning *
+    """))
+}
+
+fn delete_pack(owner: Owner, edit tx: Tx, id: Int) {
+  tx.must_change("delete from {access.packs_to_edit(owner)} where id = {id}")
+}
