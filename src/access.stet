@@ -78,3 +78,16 @@ pub Packs is row_ids.Table {
 
 pub fn packs() -> sql.Rows<Packs> { Packs.rows().read_only() }
 pub fn packs_to_edit(_: Owner) -> sql.Writable<Packs, sql.Everyone> { Packs.rows() }
+
+// ## Labels
+
+pub type Labels {}
+Labels is tables.Shared { name = "label" }
+
+pub Labels is row_ids.Table {
+  Key = Int
+  fn column() -> row_ids.Column { Labels.whole().ids_in("id") }
+}
+
+pub fn labels() -> sql.Rows<Labels> { Labels.rows().read_only() }
+pub fn labels_to_edit(_: Owner) -> sql.Writable<Labels, sql.Everyone> { Labels.rows() }

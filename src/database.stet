@@ -29,5 +29,19 @@ pub Migrations is db.Schema {
           unique (product_id, pieces))
         """,
     ),
+    db.step(
+      "create_label",
+      """
+        create table label (
+          id bigserial primary key,
+          pack_id bigint not null references pack on delete cascade,
+          barcode text not null,
+          printed_price numeric(10, 2) not null check (printed_price > 0),
+          selling_price numeric(10, 2) not null check (selling_price >= 0),
+          constraint within_printed_price check (selling_price <= printed_price),
+          unique (pack_id, barcode, printed_price));
+        create index label_by_barcode on label (barcode)
+        """,
+    ),
   ]
 }

@@ -11,6 +11,7 @@ import server/http
 import ./access { Role }
 import ./database
 import ./helpers
+import ./labels
 import ./packs
 import ./products
 
@@ -18,6 +19,7 @@ fn add_routes(edit router: http.Router<Text>) {
   products.add_routes(edit router)
   helpers.add_routes(edit router)
   packs.add_routes(edit router)
+  labels.add_routes(edit router)
   router.health("/healthz", () => true)
 }
 

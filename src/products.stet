@@ -9,6 +9,7 @@ import server/row_ids { Id }
 import server/verbs { Verbs }
 import ./access { Owner, Products, Worker }
 import ./fields { Name, Paging }
+import ./labels { Label }
 import ./packs { Pack }
 
 pub fn add_routes(edit router: http.Router<Text>) {
@@ -31,11 +32,16 @@ fn list_products(_: Worker, search: Search, paging: Paging) -> Page<Product> {
   db.page<Product>(rows, "id", paging.page())
 }
 
-data Details is Json { id: Id<Products>, name: Text, packs: List<Pack> }
+data Details is Json { id: Id<Products>, name: Text, packs: List<Pack>, labels: List<Label> }
 
 fn show_product(_: Worker, edit tx: Tx, id: Int) -> Details {
   product = error.found(tx.find<Product>(access.products(), id))
-  Details { id: product.id, name: product.name, packs: packs.of_product(edit tx, id) }
+  Details {
+    id: product.id,
+    name: product.name,
+    packs: packs.of_product(edit tx, id),
+    labels: labels.of_product(edit tx, id),
+  }
 }
 
 data NewProduct is Json { name: Name }

@@ -2,11 +2,13 @@
 // and clock.
 import json
 import keys { FakeKeys }
+import sql
 import server/db { Schema }
 import server/scenarios { TestClient, as_user }
 import server/test_db
 import ./database
 import ./main
+import ./prices { Rupees }
 
 const owner_token: Str = "the owner's token for tests"
 
@@ -35,4 +37,25 @@ pub fn add_product(name: Str) -> Int {
 pub fn add_pack(product_id: Int, pieces: Int, is_sealed: Bool = true) -> Int {
   body = json.object().put("pieces", pieces).put("is_sealed", is_sealed).finish()
   owner().post("/products/{product_id}/packs", body).int_at("id")
+}
+
+pub fn label_body(barcode: Str, printed: Rupees, selling: Rupees) -> Text {
+  json.object()
+    .put("barcode", barcode)
+    .put("printed_price", printed)
+    .put("selling_price", selling)
+    .finish()
+}
+
+pub fn add_label(pack_id: Int, barcode: Str, printed: Rupees, selling: Rupees) -> Int {
+  owner().post("/packs/{pack_id}/labels", label_body(barcode, printed, selling)).int_at("id")
+}
+
+// Sends a statement straight to the scene's database, past every route's checks.
+pub fn database_accepts(statement: sql.Statement) -> Bool {
+  with db.Pool = db.new_pool(), db.Db = test_db.of_scene() {
+    db.transaction(tx => tx.execute(statement)) catch _ { return false }
+  }
+
+  true
 }

@@ -1,0 +1,66 @@
+// A label is a barcode and a price as they're printed on a pack, with what the shop sells it for.
+// A pack has several when old and new stock share the shelf, and several packs may share a barcode.
+import error
+import format { Flat }
+import json { Json }
+import sql { Row }
+import server/db { Tx }
+import server/http { Created }
+import server/row_ids { Id }
+import server/verbs { Verbs }
+import ./access { Labels, Owner }
+import ./barcodes { Barcode }
+import ./packs { Pack }
+import ./prices { Amount, Price, PrintedPrice }
+
+pub fn add_routes(edit router: http.Router<Text>) {
+  router.change("POST /packs/:pack_id/labels", add_label)
+  router.change("PUT /labels/:id", correct_label)
+  router.change("DELETE /labels/:id", delete_label)
+}
+
+pub data Label { id: Id<Labels>, pack_id: Int, barcode: Barcode, price: Flat<Price> }
+pub Label is Json
+pub Label is Row
+
+pub fn of_product(edit tx: Tx, product_id: Int) -> List<Label> {
+  tx.all<Label>("""
+    select label.* from {access.labels()} join {access.packs()} on pack.id = label.pack_id
+    where pack.product_id = {product_id} order by label.id
+    """)
+}
+
+pub fn checked_price(printed: PrintedPrice, selling: Amount?) -> Price {
+  Price.of(printed, selling) else fail error.bad_request(
+    "the selling price is above the printed price",
+    code: "above_printed_price",
+  )
+}
+
+data NewLabel is Json { barcode: Barcode, printed_price: PrintedPrice, selling_price: Amount? }
+
+fn add_label(owner: Owner, edit tx: Tx, pack_id: Int, new: NewLabel) -> Created<Label> {
+  price = checked_price(new.printed_price, new.selling_price)
+  _ = error.found(tx.find<Pack>(access.packs(), pack_id))
+  added = tx.execute_one<Label>("""
+    insert into {access.labels_to_edit(owner)} (pack_id, barcode, printed_price, selling_price)
+    values ({pack_id}, {new.barcode}, {price.printed_price}, {price.selling_price})
+    on conflict (pack_id, barcode, printed_price) do nothing returning *
+    """)
+  Created(added else fail error.conflict("the pack already has that label", code: "label_taken"))
+}
+
+fn correct_label(owner: Owner, edit tx: Tx, id: Int, new: NewLabel) -> Label {
+  price = checked_price(new.printed_price, new.selling_price)
+  corrected = tx.execute_one<Label>("""
+    update {access.labels_to_edit(owner)}
+    set barcode = {new.barcode}, printed_price = {price.printed_price},
+      selling_price = {price.selling_price}
+    where id = {id} returning *
+    """)
+  error.found(corrected)
+}
+
+fn delete_label(owner: Owner, edit tx: Tx, id: Int) {
+  tx.must_change("delete from {access.labels_to_edit(owner)} where id = {id}")
+}
