@@ -14,12 +14,14 @@ import ./helpers
 import ./labels
 import ./packs
 import ./products
+import ./scans
 
 fn add_routes(edit router: http.Router<Text>) {
   products.add_routes(edit router)
   helpers.add_routes(edit router)
   packs.add_routes(edit router)
   labels.add_routes(edit router)
+  scans.add_routes(edit router)
   router.health("/healthz", () => true)
 }
 

@@ -1,6 +1,7 @@
 // Money, and the rule that nothing is sold above the price that's printed on its pack.
 import json { Json }
 import sql { Row }
+import ./counting { PackSize }
 
 pub type Rupees = Decimal(2)
 pub type Amount = Rupees where 0 <= it <= 10_000_000
@@ -24,5 +25,16 @@ pub fn Price.of(printed: PrintedPrice, selling: Amount?) -> Price? {
   Price { printed_price: printed, selling_price }
 }
 
+// The price of one piece from an opened pack, rounded down to the paisa.
+pub fn Price.per_piece(self, pieces: PackSize) -> Rupees {
+  claim result * pieces <= @selling_price < (result + 0.01) * pieces
+
+  // Buying a whole pack piece by piece never costs more than is printed on it.
+  claim result * pieces <= @printed_price
+
+  @selling_price.div(pieces, :down)
+}
+
 expect Price.of(24, none)?.selling_price == 24
 expect Price.of(24, 24.01) is none
+expect Price.of(20, none)?.per_piece(12) == 1.66

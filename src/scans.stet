@@ -1,0 +1,74 @@
+// What a barcode may stand for.
+import error
+import format { Flat }
+import json { Json }
+import sql { Row }
+import server/db { Tx }
+import server/http
+import server/verbs { Verbs }
+import ./access { Worker }
+import ./barcodes { Barcode }
+import ./counting { PackSize }
+import ./prices { Price, Rupees }
+
+pub fn add_routes(edit router: http.Router<Text>) { router.query("GET /scan", scan) }
+
+// A label that has the barcode, with its pack and product.
+data Match is Json, Row {
+  label_id: Int,
+  product_id: Int,
+  name: Text,
+  pack_id: Int,
+  pieces: PackSize,
+  is_sealed: Bool,
+  price: Flat<Price>,
+}
+
+data Choice is Json { found: Flat<Match>, loose_piece_price: Rupees? }
+
+fn Match.choice(self) -> Choice {
+  claim result.found.value == self
+  claim (result.loose_piece_price is none) == @is_sealed
+  claim if result.loose_piece_price is some(each) { each * @pieces <= @price.value.printed_price }
+
+  loose_piece_price = if @is_sealed { none } else { some(@price.value.per_piece(@pieces)) }
+  Choice { found: Flat(copy self), loose_piece_price }
+}
+
+// If `must_choose` is true, the counter has to ask which of the choices is in the customer's hand.
+data Offer is Json { must_choose: Bool, choices: List<Choice> }
+
+fn offer(matches: [Match]) -> Offer {
+  claim result.must_choose == (matches.size > 1)
+  claim result.choices.size == matches.size
+  claim every i in 0..matches.size { result.choices[i].found.value == matches[i] }
+
+  // The counter is never left to assume one printed price when the pack may bear another.
+  claim every a in matches {
+    every b in matches {
+      if a.price.value.printed_price != b.price.value.printed_price { result.must_choose }
+    }
+  }
+
+  Offer { must_choose: matches.size > 1, choices: matches.map(found => found.choice()) }
+}
+
+data Scanned is http.Query { barcode: Barcode }
+
+fn scan(_: Worker, edit tx: Tx, scanned: Scanned) -> Offer {
+  matches = tx.all<Match>("""
+    select label.id as label_id, pack.product_id, product.name, label.pack_id, pack.pieces,
+      pack.is_sealed, label.printed_price, label.selling_price
+    from {access.labels()}
+    join {access.packs()} on pack.id = label.pack_id
+    join {access.products()} on product.id = pack.product_id
+    where label.barcode = {scanned.barcode}
+    order by product.id, pack.pieces, label.printed_price
+    """)
+
+  if matches.is_empty() {
+    fail error.new(404, "that barcode isn't in the book", code: "unknown_barcode")
+  }
+
+  offer(matches)
+}
