@@ -18,6 +18,9 @@ pub type Role = helper | owner
 pub type Worker = SignedIn<Text>
 pub type Owner = Staff<Text>
 
+// The id of the helper who is calling, or none for the owner.
+pub fn helper_id(worker: Worker) -> Int? { worker.id.to_int() }
+
 data TokenHolder is sql.Row { id: Int }
 
 // The owner's token is a setting. A helper's is stored, as its hash.
@@ -91,3 +94,25 @@ pub Labels is row_ids.Table {
 
 pub fn labels() -> sql.Rows<Labels> { Labels.rows().read_only() }
 pub fn labels_to_edit(_: Owner) -> sql.Writable<Labels, sql.Everyone> { Labels.rows() }
+
+// ## Counter entries
+// A helper adds to the catalog only through these, which reach nothing but counter entries.
+
+pub fn entries_to_add(_: Worker) -> sql.Writable<Products, sql.Everyone> {
+  Products.rows().restrict_to("is_counter_entry")
+}
+
+pub fn entry_packs_to_add(_: Worker) -> sql.Writable<Packs, sql.Everyone> {
+  Packs.rows().restrict_to("""
+    exists (
+      select 1 from {products()} where product.id = pack.product_id and product.is_counter_entry)
+    """)
+}
+
+pub fn entry_labels_to_add(_: Worker) -> sql.Writable<Labels, sql.Everyone> {
+  Labels.rows().restrict_to("""
+    exists (
+      select 1 from {packs()} join {products()} on product.id = pack.product_id
+      where pack.id = label.pack_id and product.is_counter_entry)
+    """)
+}

@@ -1,5 +1,6 @@
 // The tables, and the rules that the database keeps for every route.
 import server/db
+import server/db_rules
 import server/idempotency_sql
 
 pub type Migrations {}
@@ -42,6 +43,31 @@ pub Migrations is db.Schema {
           unique (pack_id, barcode, printed_price));
         create index label_by_barcode on label (barcode)
         """,
+    ),
+    db.step(
+      "add_counter_entries",
+      """
+        alter table product
+          add is_counter_entry boolean not null default false,
+          add helper_id bigint references helper,
+          add added_at timestamptz not null default now();
+        create index counter_entries on product (id) where is_counter_entry
+        """,
+    ),
+    // A merge relies on this, to read an entry's counts as so many of the thing that was scanned.
+    db_rules.always(
+      "entry_is_one_item",
+      "product",
+      """
+        not is_counter_entry or (
+          not exists (
+            select 1 from pack
+            where pack.product_id = product.id and (pack.pieces <> 1 or not pack.is_sealed))
+          and 1 = (
+            select count(*) from pack join label on label.pack_id = pack.id
+            where pack.product_id = product.id))
+        """,
+      message: "a counter entry keeps its one sealed pack and its one label until it's merged",
     ),
   ]
 }

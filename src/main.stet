@@ -10,6 +10,7 @@ import server/db { Db }
 import server/http
 import ./access { Role }
 import ./database
+import ./entries
 import ./helpers
 import ./labels
 import ./packs
@@ -22,6 +23,7 @@ fn add_routes(edit router: http.Router<Text>) {
   packs.add_routes(edit router)
   labels.add_routes(edit router)
   scans.add_routes(edit router)
+  entries.add_routes(edit router)
   router.health("/healthz", () => true)
 }
 

@@ -1,5 +1,6 @@
 // The products that the shop sells.
 import error
+import format { Flat }
 import json { Json }
 import sql { Row }
 import server/db { Page, Tx }
@@ -20,7 +21,7 @@ pub fn add_routes(edit router: http.Router<Text>) {
   router.change("DELETE /products/:id", delete_product)
 }
 
-data Product is Json, Row { id: Id<Products>, name: Text }
+data Product is Json, Row { id: Id<Products>, name: Text, is_counter_entry: Bool }
 data Search is http.Query { name: Name? = none }
 
 fn list_products(_: Worker, search: Search, paging: Paging) -> Page<Product> {
@@ -32,13 +33,12 @@ fn list_products(_: Worker, search: Search, paging: Paging) -> Page<Product> {
   db.page<Product>(rows, "id", paging.page())
 }
 
-data Details is Json { id: Id<Products>, name: Text, packs: List<Pack>, labels: List<Label> }
+data Details is Json { product: Flat<Product>, packs: List<Pack>, labels: List<Label> }
 
 fn show_product(_: Worker, edit tx: Tx, id: Int) -> Details {
   product = error.found(tx.find<Product>(access.products(), id))
   Details {
-    id: product.id,
-    name: product.name,
+    product: Flat(product),
     packs: packs.of_product(edit tx, id),
     labels: labels.of_product(edit tx, id),
   }

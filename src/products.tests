@@ -10,7 +10,8 @@ test "the owner adds a product, and a stranger can't" {
     expect anonymous().post("/products", body).status() == 401
     expect shop.with_token("thief", "a guess").post("/products", body).status() == 401
     expect owner().post("/products", `{"name":" "}`).status() == 400
-    expect owner().post("/products", body).body == `{"id":1,"name":"Shampoo"}`
+    expect owner().post("/products", body).body
+      == `{"id":1,"name":"Shampoo","is_counter_entry":false}`
   })
 }
 
@@ -19,8 +20,10 @@ test "a helper finds a product by part of its name, and only the owner corrects 
     raju = shop.add_helper("Raju")
     (shampoo, _) = (shop.add_product("Clinic Shampo"), shop.add_product("100% Atta"))
     expect raju.get("/products").int_at("items.size") == 2
-    expect raju.get("/products?name=SHAMP").json_at("items") == `[{"id":1,"name":"Clinic Shampo"}]`
-    expect raju.get("/products?name=%25").json_at("items") == `[{"id":2,"name":"100% Atta"}]`
+    expect raju.get("/products?name=SHAMP").json_at("items")
+      == `[{"id":1,"name":"Clinic Shampo","is_counter_entry":false}]`
+    expect raju.get("/products?name=%25").json_at("items")
+      == `[{"id":2,"name":"100% Atta","is_counter_entry":false}]`
 
     expect raju.put("/products/{shampoo}", `{"name":"Soap"}`).status() == 403
     expect owner().put("/products/{shampoo}", `{"name":"शॅम्पू"}`).status() == 200

@@ -18,6 +18,7 @@ data Match is Json, Row {
   label_id: Int,
   product_id: Int,
   name: Text,
+  is_counter_entry: Bool,
   pack_id: Int,
   pieces: PackSize,
   is_sealed: Bool,
@@ -57,8 +58,8 @@ data Scanned is http.Query { barcode: Barcode }
 
 fn scan(_: Worker, edit tx: Tx, scanned: Scanned) -> Offer {
   matches = tx.all<Match>("""
-    select label.id as label_id, pack.product_id, product.name, label.pack_id, pack.pieces,
-      pack.is_sealed, label.printed_price, label.selling_price
+    select label.id as label_id, pack.product_id, product.name, product.is_counter_entry,
+      label.pack_id, pack.pieces, pack.is_sealed, label.printed_price, label.selling_price
     from {access.labels()}
     join {access.packs()} on pack.id = label.pack_id
     join {access.products()} on product.id = pack.product_id

@@ -11,8 +11,8 @@ test "a barcode with one label needs no choice" {
     scanned = raju.get("/scan?barcode=890")
     expect scanned.json_at("must_choose") == "false" and scanned.int_at("choices.size") == 1
     expect scanned.json_at("choices.0")
-      == `{"label_id":1,"product_id":1,"name":"Shampoo","pack_id":1,"pieces":12,"is_sealed":true,`
-        + `"printed_price":24.00,"selling_price":22.00}`
+      == `{"label_id":1,"product_id":1,"name":"Shampoo","is_counter_entry":false,"pack_id":1,`
+        + `"pieces":12,"is_sealed":true,"printed_price":24.00,"selling_price":22.00}`
 
     unknown = raju.get("/scan?barcode=891")
     expect unknown.status() == 404 and unknown.text_at("code") == "unknown_barcode"

@@ -51,6 +51,15 @@ pub fn add_label(pack_id: Int, barcode: Str, printed: Rupees, selling: Rupees) -
   owner().post("/packs/{pack_id}/labels", label_body(barcode, printed, selling)).int_at("id")
 }
 
+pub data Entry { id: Int, pack_id: Int }
+
+pub fn add_entry(barcode: Str, printed: Rupees) -> Entry {
+  body =
+    json.object().put("name", "new thing").put("barcode", barcode).put("printed_price", printed)
+  added = owner().post("/entries", body.finish())
+  Entry { id: added.int_at("id"), pack_id: added.int_at("pack_id") }
+}
+
 // Sends a statement straight to the scene's database, past every route's checks.
 pub fn database_accepts(statement: sql.Statement) -> Bool {
   with db.Pool = db.new_pool(), db.Db = test_db.of_scene() {
