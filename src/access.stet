@@ -116,3 +116,22 @@ pub fn entry_labels_to_add(_: Worker) -> sql.Writable<Labels, sql.Everyone> {
       where pack.id = label.pack_id and product.is_counter_entry)
     """)
 }
+
+// ## Suppliers
+
+pub type Suppliers {}
+Suppliers is tables.Shared { name = "supplier" }
+
+pub Suppliers is row_ids.Table {
+  Key = Int
+  fn column() -> row_ids.Column { Suppliers.whole().ids_in("id") }
+}
+
+pub fn suppliers() -> sql.Rows<Suppliers> { Suppliers.rows().read_only() }
+pub fn suppliers_to_edit(_: Owner) -> sql.Writable<Suppliers, sql.Everyone> { Suppliers.rows() }
+
+pub type Listings {}
+Listings is tables.Shared { name = "listing" }
+
+pub fn listings() -> sql.Rows<Listings> { Listings.rows().read_only() }
+pub fn listings_to_edit(_: Owner) -> sql.Writable<Listings, sql.Everyone> { Listings.rows() }

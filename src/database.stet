@@ -69,5 +69,19 @@ pub Migrations is db.Schema {
         """,
       message: "a counter entry keeps its one sealed pack and its one label until it's merged",
     ),
+    db.step(
+      "create_supplier_and_listing",
+      """
+        create table supplier (id bigserial primary key, name text not null);
+        create table listing (
+          id bigserial primary key,
+          supplier_id bigint not null references supplier,
+          pack_id bigint not null references pack,
+          packs bigint not null check (packs between 1 and 1000000),
+          cost numeric(10, 2) not null check (cost >= 0));
+        create index listing_by_supplier on listing (supplier_id, id);
+        create index listing_by_pack on listing (pack_id, id)
+        """,
+    ),
   ]
 }

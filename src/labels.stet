@@ -10,7 +10,7 @@ import server/row_ids { Id }
 import server/verbs { Verbs }
 import ./access { Labels, Owner }
 import ./barcodes { Barcode }
-import ./packs { Pack }
+import ./packs
 import ./prices { Amount, Price, PrintedPrice }
 
 pub fn add_routes(edit router: http.Router<Text>) {
@@ -41,7 +41,7 @@ data NewLabel is Json { barcode: Barcode, printed_price: PrintedPrice, selling_p
 
 fn add_label(owner: Owner, edit tx: Tx, pack_id: Int, new: NewLabel) -> Created<Label> {
   price = checked_price(new.printed_price, new.selling_price)
-  _ = error.found(tx.find<Pack>(access.packs(), pack_id))
+  _ = packs.get(edit tx, pack_id)
   added = tx.execute_one<Label>("""
     insert into {access.labels_to_edit(owner)} (pack_id, barcode, printed_price, selling_price)
     values ({pack_id}, {new.barcode}, {price.printed_price}, {price.selling_price})

@@ -16,6 +16,7 @@ import ./labels
 import ./packs
 import ./products
 import ./scans
+import ./suppliers
 
 fn add_routes(edit router: http.Router<Text>) {
   products.add_routes(edit router)
@@ -24,6 +25,7 @@ fn add_routes(edit router: http.Router<Text>) {
   labels.add_routes(edit router)
   scans.add_routes(edit router)
   entries.add_routes(edit router)
+  suppliers.add_routes(edit router)
   router.health("/healthz", () => true)
 }
 

@@ -20,6 +20,10 @@ pub data Pack { id: Id<Packs>, product_id: Int, pieces: PackSize, is_sealed: Boo
 pub Pack is Json
 pub Pack is Row
 
+pub fn get(edit tx: Tx, id: Int) -> Pack {
+  tx.find<Pack>(access.packs(), id) else fail error.not_found("there's no such pack")
+}
+
 pub fn of_product(edit tx: Tx, product_id: Int) -> List<Pack> {
   tx.all<Pack>("select * from {access.packs()} where product_id = {product_id} order by pieces")
 }

@@ -10,6 +10,7 @@ import ./access { Worker }
 import ./barcodes { Barcode }
 import ./counting { PackSize }
 import ./prices { Price, Rupees }
+import ./suppliers { Source }
 
 pub fn add_routes(edit router: http.Router<Text>) { router.query("GET /scan", scan) }
 
@@ -55,8 +56,9 @@ fn offer(matches: [Match]) -> Offer {
 }
 
 data Scanned is http.Query { barcode: Barcode }
+data Answer is Json { offer: Flat<Offer>, suppliers: List<Source> }
 
-fn scan(_: Worker, edit tx: Tx, scanned: Scanned) -> Offer {
+fn scan(_: Worker, edit tx: Tx, scanned: Scanned) -> Answer {
   matches = tx.all<Match>("""
     select label.id as label_id, pack.product_id, product.name, product.is_counter_entry,
       label.pack_id, pack.pieces, pack.is_sealed, label.printed_price, label.selling_price
@@ -71,5 +73,6 @@ fn scan(_: Worker, edit tx: Tx, scanned: Scanned) -> Offer {
     fail error.new(404, "that barcode isn't in the book", code: "unknown_barcode")
   }
 
-  offer(matches)
+  product_ids = matches.map(found => found.product_id)
+  Answer { offer: Flat(offer(matches)), suppliers: suppliers.of_products(edit tx, product_ids) }
 }

@@ -50,3 +50,16 @@ test "a pack that may be opened has a price for one piece" {
     expect owner().get("/scan?barcode=TRAY").json_at("choices.0.loose_piece_price") == "6.66"
   })
 }
+
+test "a scan shows who supplies the product, in any of its packs" {
+  with_server(() => {
+    (shampoo, mehta) = (add_product("Shampoo"), shop.add_supplier("Mehta"))
+    strip = add_pack(shampoo, 12)
+    _ = (add_label(strip, "890", 24, 24), add_label(strip, "890", 26, 26))
+    _ = shop.add_listing(mehta, add_pack(shampoo, 144), 2, 480)
+    _ = shop.add_listing(mehta, add_pack(add_product("Soap"), 1), 48, 1400)
+    expect owner().get("/scan?barcode=890").json_at("suppliers")
+      == `[{"name":"Mehta","product_id":1,"listing":{"id":1,"supplier_id":1,"pack_id":2,"packs":2,`
+        + `"pieces":288,"cost":480.00}}]`
+  })
+}

@@ -60,6 +60,19 @@ pub fn add_entry(barcode: Str, printed: Rupees) -> Entry {
   Entry { id: added.int_at("id"), pack_id: added.int_at("pack_id") }
 }
 
+pub fn add_supplier(name: Str) -> Int {
+  owner().post("/suppliers", json.object().put("name", name).finish()).int_at("id")
+}
+
+pub fn listing_body(supplier_id: Int, pack_id: Int, packs: Int, cost: Rupees) -> Text {
+  ids = json.object().put("supplier_id", supplier_id).put("pack_id", pack_id)
+  ids.put("packs", packs).put("cost", cost).finish()
+}
+
+pub fn add_listing(supplier_id: Int, pack_id: Int, packs: Int, cost: Rupees) -> Int {
+  owner().post("/listings", listing_body(supplier_id, pack_id, packs, cost)).int_at("id")
+}
+
 // Sends a statement straight to the scene's database, past every route's checks.
 pub fn database_accepts(statement: sql.Statement) -> Bool {
   with db.Pool = db.new_pool(), db.Db = test_db.of_scene() {
