@@ -135,3 +135,22 @@ Listings is tables.Shared { name = "listing" }
 
 pub fn listings() -> sql.Rows<Listings> { Listings.rows().read_only() }
 pub fn listings_to_edit(_: Owner) -> sql.Writable<Listings, sql.Everyone> { Listings.rows() }
+
+// ## Customers
+// Helpers take down regular orders at the counter, so they may write these too.
+
+pub type Customers {}
+Customers is tables.Shared { name = "customer" }
+
+pub Customers is row_ids.Table {
+  Key = Int
+  fn column() -> row_ids.Column { Customers.whole().ids_in("id") }
+}
+
+pub fn customers(_: Worker) -> sql.Writable<Customers, sql.Everyone> { Customers.rows() }
+
+pub type Orders {}
+Orders is tables.Shared { name = "regular_order" }
+
+pub fn orders() -> sql.Rows<Orders> { Orders.rows().read_only() }
+pub fn orders_to_edit(_: Worker) -> sql.Writable<Orders, sql.Everyone> { Orders.rows() }

@@ -83,5 +83,27 @@ pub Migrations is db.Schema {
         create index listing_by_pack on listing (pack_id, id)
         """,
     ),
+    db.step(
+      "create_customer_and_regular_order",
+      """
+        create table customer (id bigserial primary key, name text not null);
+        create table regular_order (
+          id bigserial primary key,
+          customer_id bigint not null references customer,
+          pack_id bigint not null references pack,
+          packs bigint not null check (packs >= 0),
+          loose_pieces bigint not null check (loose_pieces >= 0),
+          every_days bigint not null check (every_days >= 1),
+          check (packs + loose_pieces > 0));
+        create index order_by_customer on regular_order (customer_id, id);
+        create index order_by_pack on regular_order (pack_id, id)
+        """,
+    ),
+    db_rules.always(
+      "sealed_packs_stay_whole",
+      "regular_order",
+      "loose_pieces = 0 or not (select is_sealed from pack where pack.id = regular_order.pack_id)",
+      message: "a regular order would need a fraction of a sealed pack",
+    ),
   ]
 }

@@ -13,6 +13,7 @@ import ./database
 import ./entries
 import ./helpers
 import ./labels
+import ./orders
 import ./packs
 import ./products
 import ./scans
@@ -26,6 +27,7 @@ fn add_routes(edit router: http.Router<Text>) {
   scans.add_routes(edit router)
   entries.add_routes(edit router)
   suppliers.add_routes(edit router)
+  orders.add_routes(edit router)
   router.health("/healthz", () => true)
 }
 

@@ -73,6 +73,19 @@ pub fn add_listing(supplier_id: Int, pack_id: Int, packs: Int, cost: Rupees) -> 
   owner().post("/listings", listing_body(supplier_id, pack_id, packs, cost)).int_at("id")
 }
 
+pub fn add_customer(name: Str) -> Int {
+  owner().post("/customers", json.object().put("name", name).finish()).int_at("id")
+}
+
+pub fn order_body(customer_id: Int, pack_id: Int, packs: Int, loose_pieces: Int = 0) -> Text {
+  ids = json.object().put("customer_id", customer_id).put("pack_id", pack_id)
+  ids.put("packs", packs).put("loose_pieces", loose_pieces).put("every_days", 7).finish()
+}
+
+pub fn add_order(customer_id: Int, pack_id: Int, packs: Int) -> Int {
+  owner().post("/orders", order_body(customer_id, pack_id, packs)).int_at("id")
+}
+
 // Sends a statement straight to the scene's database, past every route's checks.
 pub fn database_accepts(statement: sql.Statement) -> Bool {
   with db.Pool = db.new_pool(), db.Db = test_db.of_scene() {
