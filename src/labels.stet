@@ -6,6 +6,7 @@ import json { Json }
 import sql { Row }
 import server/db { Tx }
 import server/http { Created }
+import server/row
 import server/row_ids { Id }
 import server/verbs { Verbs }
 import ./access { Labels, Owner }
@@ -30,6 +31,28 @@ pub fn of_product(edit tx: Tx, product_id: Int) -> List<Label> {
     """)
 }
 
+// If the pack has a label with this barcode and printed price, it keeps its own selling price.
+pub fn get_or_add(
+  owner: Owner,
+  edit tx: Tx,
+  pack_id: Int,
+  barcode: Barcode,
+  price: Price,
+) -> Label {
+  add_if_new(owner, edit tx, pack_id, barcode, price) else row.required(tx.one<Label>("""
+    select * from {access.labels()}
+    where pack_id = {pack_id} and barcode = {barcode} and printed_price = {price.printed_price}
+    """))
+}
+
+fn add_if_new(owner: Owner, edit tx: Tx, pack_id: Int, barcode: Barcode, price: Price) -> Label? {
+  tx.execute_one<Label>("""
+    insert into {access.labels_to_edit(owner)} (pack_id, barcode, printed_price, selling_price)
+    values ({pack_id}, {barcode}, {price.printed_price}, {price.selling_price})
+    on conflict (pack_id, barcode, printed_price) do nothing returning *
+    """)
+}
+
 pub fn checked_price(printed: PrintedPrice, selling: Amount?) -> Price {
   Price.of(printed, selling) else fail error.bad_request(
     "the selling price is above the printed price",
@@ -42,11 +65,7 @@ data NewLabel is Json { barcode: Barcode, printed_price: PrintedPrice, selling_p
 fn add_label(owner: Owner, edit tx: Tx, pack_id: Int, new: NewLabel) -> Created<Label> {
   price = checked_price(new.printed_price, new.selling_price)
   _ = packs.get(edit tx, pack_id)
-  added = tx.execute_one<Label>("""
-    insert into {access.labels_to_edit(owner)} (pack_id, barcode, printed_price, selling_price)
-    values ({pack_id}, {new.barcode}, {price.printed_price}, {price.selling_price})
-    on conflict (pack_id, barcode, printed_price) do nothing returning *
-    """)
+  added = add_if_new(owner, edit tx, pack_id, new.barcode, price)
   Created(added else fail error.conflict("the pack already has that label", code: "label_taken"))
 }
 

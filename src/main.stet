@@ -13,6 +13,7 @@ import ./database
 import ./entries
 import ./helpers
 import ./labels
+import ./merges
 import ./orders
 import ./packs
 import ./products
@@ -28,6 +29,7 @@ fn add_routes(edit router: http.Router<Text>) {
   entries.add_routes(edit router)
   suppliers.add_routes(edit router)
   orders.add_routes(edit router)
+  merges.add_routes(edit router)
   router.health("/healthz", () => true)
 }
 

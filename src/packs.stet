@@ -4,6 +4,7 @@ import json { Json }
 import sql { Row }
 import server/db { Tx }
 import server/http { Created }
+import server/row
 import server/row_ids { Id }
 import server/verbs { Verbs }
 import ./access { Owner, Packs }
@@ -26,6 +27,20 @@ pub fn get(edit tx: Tx, id: Int) -> Pack {
 
 pub fn of_product(edit tx: Tx, product_id: Int) -> List<Pack> {
   tx.all<Pack>("select * from {access.packs()} where product_id = {product_id} order by pieces")
+}
+
+// Returns the product's pack of this size. If it has none, this adds a sealed one.
+pub fn get_or_add(owner: Owner, edit tx: Tx, product_id: Int, pieces: PackSize) -> Pack {
+  tx.execute("""
+    insert into {access.packs_to_edit(owner)} (product_id, pieces, is_sealed)
+    values ({product_id}, {pieces}, true) on conflict (product_id, pieces) do nothing
+    """)
+
+  row.required(
+    tx.one<Pack>(
+      "select * from {access.packs()} where product_id = {product_id} and pieces = {pieces}"
+    )
+  )
 }
 
 data NewPack is Json { pieces: PackSize, is_sealed: Bool }

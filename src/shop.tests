@@ -4,7 +4,7 @@ import json
 import keys { FakeKeys }
 import sql
 import server/db { Schema }
-import server/scenarios { TestClient, as_user }
+import server/scenarios { Reply, TestClient, as_user }
 import server/test_db
 import ./database
 import ./main
@@ -84,6 +84,14 @@ pub fn order_body(customer_id: Int, pack_id: Int, packs: Int, loose_pieces: Int 
 
 pub fn add_order(customer_id: Int, pack_id: Int, packs: Int) -> Int {
   owner().post("/orders", order_body(customer_id, pack_id, packs)).int_at("id")
+}
+
+pub fn merge_body(pack_id: Int, pieces: Int) -> Text {
+  json.object().put("pack_id", pack_id).put("pieces", pieces).finish()
+}
+
+pub fn merge(entry: Entry, pack_id: Int, pieces: Int) -> Reply {
+  owner().post("/entries/{entry.id}/merge", merge_body(pack_id, pieces))
 }
 
 // Sends a statement straight to the scene's database, past every route's checks.

@@ -72,6 +72,21 @@ pub fn of_products(edit tx: Tx, product_ids: [Int]) -> List<Source> {
     """)
 }
 
+// Each lot keeps its number of packs and its cost. Returns the listings as they then are.
+pub fn move_listings(
+  owner: Owner,
+  edit tx: Tx,
+  from_pack_id: Int,
+  to_pack_id: Int,
+) -> List<Listing> {
+  ids = tx.execute_all<Int>("""
+    update {access.listings_to_edit(owner)} set pack_id = {to_pack_id}
+    where pack_id = {from_pack_id} returning id
+    """)
+
+  tx.all<Listing>("select * from {listings()} where id = any({ids}) order by id")
+}
+
 data Filter is http.Query { supplier_id: Int? = none, pack_id: Int? = none }
 
 fn list_listings(_: Worker, filter: Filter, paging: Paging) -> Page<Listing> {

@@ -1,0 +1,81 @@
+// The owner folds a counter entry into the right product and pack size.
+import error
+import json { Json }
+import server/db { Tx }
+import server/http
+import server/verbs { Verbs }
+import ./access { Owner }
+import ./counting { EntryOrder, PackSize, Packing, Recounted }
+import ./entries { Entry }
+import ./labels { Label }
+import ./packs { Pack }
+import ./suppliers { Listing }
+
+pub fn add_routes(edit router: http.Router<Text>) {
+  router.query("GET /entries/:id/merge", preview)
+  router.change("POST /entries/:id/merge", merge)
+}
+
+// "Each one of this entry holds `pieces` pieces. Fold it into this pack."
+data Wanted is Json { pack_id: Int, pieces: PackSize }
+
+data Plan { entry: Entry, into: Pack, orders: List<Recounted> }
+
+// Every refusal comes from here, so a preview gets the same ones as the merge.
+fn plan(edit tx: Tx, entry_id: Int, wanted: Wanted) -> Plan {
+  entry = entries.find(edit tx, entry_id) else fail error.not_found("there's no such counter entry")
+  into = packs.get(edit tx, wanted.pack_id)
+  if entries.find(edit tx, into.product_id) is not none {
+    fail error.conflict("that pack is itself a counter entry", code: "into_counter_entry")
+  }
+
+  ordered = tx.all<EntryOrder>(
+    "select id, packs as count from {access.orders()} where pack_id = {entry.pack_id} order by id"
+  )
+
+  packing = Packing { pieces: into.pieces, is_sealed: into.is_sealed }
+  orders = counting.recount(ordered, wanted.pieces, packing) catch e {
+    fail error.conflict(
+      "order {e.order_id} is for {e.pieces} pieces, which don't make whole packs of {into.pieces}",
+      code: "fraction_of_sealed_pack",
+    )
+  }
+
+  Plan { entry, into, orders }
+}
+
+data WantedInQuery is http.Query { pack_id: Int, pieces: PackSize }
+data Preview is Json { orders: List<Recounted> }
+
+fn preview(_: Owner, edit tx: Tx, id: Int, query: WantedInQuery) -> Preview {
+  wanted = Wanted { pack_id: query.pack_id, pieces: query.pieces }
+  Preview { orders: plan(edit tx, id, wanted).orders }
+}
+
+data Merged is Json { label: Label, listings: List<Listing>, orders: List<Recounted> }
+
+fn merge(owner: Owner, edit tx: Tx, id: Int, wanted: Wanted) -> Merged {
+  Plan { entry, into, orders } = plan(edit tx, id, wanted)
+  save_orders(owner, edit tx, into, orders)
+
+  // The label and the listings describe the very thing that was scanned, so they go to a pack of
+  // its size, even if the orders are now counted in another.
+  same_size = packs.get_or_add(owner, edit tx, into.product_id, wanted.pieces).id.value
+  label = labels.get_or_add(owner, edit tx, same_size, entry.barcode, entry.price.value)
+  listings = suppliers.move_listings(owner, edit tx, entry.pack_id, same_size)
+
+  // Foreign keys refuse this if an order or a listing was left behind.
+  tx.must_change("delete from {access.products_to_edit(owner)} where id = {id}")
+  Merged { label, listings, orders }
+}
+
+fn save_orders(owner: Owner, edit tx: Tx, into: Pack, orders: [Recounted]) {
+  rows = access.orders_to_edit(http.caller_of_staff(owner))
+  for order in orders {
+    tx.must_change("""
+      update {rows}
+      set pack_id = {into.id}, packs = {order.packs}, loose_pieces = {order.loose_pieces}
+      where id = {order.id}
+      """)
+  }
+}

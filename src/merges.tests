@@ -1,0 +1,125 @@
+import keys
+import server/scenarios
+import server/test_db
+import ./shop { add_entry, add_label, add_order, add_pack, add_product, owner, with_server }
+
+with scenarios, Keys, keys.KeyChecks = shop.secrets()
+
+// Returns an order's pack, whole packs, loose pieces and total.
+fn counts(index: Int) -> List<Int> {
+  listed = owner().get("/orders")
+  ["pack_id", "packs", "loose_pieces", "pieces"].map(name => listed.int_at("items.{index}.{name}"))
+}
+
+fn whole_book() -> List<List<List<Text?>>> {
+  [
+    test_db.rows("select * from product order by id"),
+    test_db.rows("select * from pack order by id"),
+    test_db.rows("select * from label order by id"),
+    test_db.rows("select * from listing order by id"),
+    test_db.rows("select * from regular_order order by id"),
+  ]
+}
+
+test "the entry turns out to be a strip of twelve sachets" {
+  with_server(() => {
+    (strip, entry) = (add_pack(add_product("Shampoo"), 12), add_entry("890", 24))
+    _ = add_order(shop.add_customer("Mrs Shah"), entry.pack_id, 2)
+    _ = shop.add_listing(shop.add_supplier("Mehta"), entry.pack_id, 10, 199.99)
+
+    merged = shop.merge(entry, strip, 12)
+    expect merged.json_at("orders") == `[{"id":1,"packs":2,"loose_pieces":0,"pieces":24}]`
+    expect merged.json_at("listings")
+      == `[{"id":1,"supplier_id":1,"pack_id":1,"packs":10,"pieces":120,"cost":199.99}]`
+    expect counts(0) == [strip, 2, 0, 24]
+
+    scanned = owner().get("/scan?barcode=890")
+    expect scanned.int_at("choices.size") == 1 and scanned.text_at("choices.0.name") == "Shampoo"
+    expect scanned.int_at("choices.0.pack_id") == strip
+    expect scanned.json_at("suppliers.0.listing") == merged.json_at("listings.0")
+    expect owner().get("/entries").int_at("items.size") == 0
+  })
+}
+
+test "a strip that's folded into the single sachet still scans as a strip" {
+  with_server(() => {
+    (sachet, entry) = (add_pack(add_product("Shampoo"), 1), add_entry("890", 24))
+    shah = shop.add_customer("Mrs Shah")
+    _ = (add_order(shah, entry.pack_id, 2), add_order(shah, sachet, 5))
+    _ = shop.add_listing(shop.add_supplier("Mehta"), entry.pack_id, 10, 200)
+
+    expect shop.merge(entry, sachet, 12).status() == 200
+    expect counts(0) == [sachet, 24, 0, 24] and counts(1) == [sachet, 5, 0, 5]
+
+    scanned = owner().get("/scan?barcode=890")
+    expect scanned.int_at("choices.0.pieces") == 12
+      and scanned.json_at("choices.0.is_sealed") == "true"
+    expect scanned.int_at("suppliers.0.listing.pieces") == 120
+  })
+}
+
+test "an old product with a new printed price keeps both prices" {
+  with_server(() => {
+    bar = add_pack(add_product("Soap"), 1)
+    _ = add_label(bar, "890", 35, 34)
+    expect shop.merge(add_entry("890", 38), bar, 1).json_at("label.selling_price") == "38.00"
+
+    // This one only repeats a label, whose selling price stands.
+    expect shop.merge(add_entry("890", 35), bar, 1).json_at("label.selling_price") == "34.00"
+
+    scanned = owner().get("/scan?barcode=890")
+    expect scanned.json_at("must_choose") == "true" and scanned.int_at("choices.size") == 2
+    expect scanned.json_at("choices.0.printed_price") == "35.00"
+    expect scanned.json_at("choices.1.printed_price") == "38.00"
+  })
+}
+
+test "a merge that needs a fraction of a sealed pack is refused, and changes nothing" {
+  with_server(() => {
+    (strip, entry) = (add_pack(add_product("Shampoo"), 12), add_entry("890", 2))
+    for count in [24, 30] {
+      _ = add_order(shop.add_customer("Someone"), entry.pack_id, count)
+    }
+
+    _ = shop.add_listing(shop.add_supplier("Mehta"), entry.pack_id, 100, 160)
+    before = whole_book()
+
+    refused = shop.merge(entry, strip, 1)
+    expect refused.status() == 409 and refused.text_at("code") == "fraction_of_sealed_pack"
+    expect refused.contains("order 2 is for 30 pieces")
+    expect owner().get("/entries/{entry.id}/merge?pack_id={strip}&pieces=1").body == refused.body
+    expect whole_book() == before
+
+    expect owner().put("/packs/{strip}", `{"is_sealed":false}`).status() == 200
+    expect shop.merge(entry, strip, 1).status() == 200
+    expect counts(0) == [strip, 2, 0, 24] and counts(1) == [strip, 2, 6, 30]
+  })
+}
+
+test "a preview shows the orders as the merge will leave them, and changes nothing" {
+  with_server(() => {
+    (box, entry) = (add_pack(add_product("Shampoo"), 48), add_entry("890", 24))
+    _ = add_order(shop.add_customer("The hostel"), entry.pack_id, 8)
+    before = whole_book()
+
+    shown = owner().get("/entries/{entry.id}/merge?pack_id={box}&pieces=12").json_at("orders")
+    expect shown == `[{"id":1,"packs":2,"loose_pieces":0,"pieces":96}]` and whole_book() == before
+    expect shop.merge(entry, box, 12).json_at("orders") == shown
+  })
+}
+
+test "only a counter entry is merged, only into a real pack, and only once" {
+  with_server(() => {
+    (strip, entry) = (add_pack(add_product("Shampoo"), 12), add_entry("890", 24))
+    _ = add_label(strip, "891", 24, 24)
+    expect owner().post("/entries/1/merge", shop.merge_body(strip, 12)).status() == 404
+    expect shop.merge(entry, 99, 12).status() == 404
+    expect shop.merge(entry, strip, 0).status() == 400
+    for pack_id in [entry.pack_id, add_entry("892", 24).pack_id] {
+      expect shop.merge(entry, pack_id, 1).text_at("code") == "into_counter_entry"
+    }
+
+    expect shop.merge(entry, strip, 12).status() == 200
+    expect shop.merge(entry, strip, 12).status() == 404
+  })
+}
