@@ -1,4 +1,5 @@
 import keys
+import tasks
 import server/scenarios
 import server/test_db
 import ./shop { add_entry, add_label, add_order, add_pack, add_product, owner, with_server }
@@ -121,5 +122,75 @@ test "only a counter entry is merged, only into a real pack, and only once" {
 
     expect shop.merge(entry, strip, 12).status() == 200
     expect shop.merge(entry, strip, 12).status() == 404
+  })
+}
+
+// ## Races and failures
+
+test "an order that's taken during a merge is converted, or else turned away" {
+  with_server(() => {
+    (sachet, entry) = (add_pack(add_product("Shampoo"), 1), add_entry("890", 24))
+    (raju, shah) = (shop.add_helper("Raju"), shop.add_customer("Mrs Shah"))
+    first = add_order(shah, entry.pack_id, 2)
+    statuses = simulate(only: [], () => tasks.map_index(3, i => match i {
+      0 => shop.merge(entry, sachet, 12).status()
+      1 => raju.put("/orders/{first}", shop.order_body(shah, entry.pack_id, 3)).status()
+      else => raju.post("/orders", shop.order_body(shah, entry.pack_id, 5)).status()
+    }))
+
+    expect statuses is [200, 200 | 404, 201 | 404]
+    pieces = if statuses[1] == 200 { 36 } else { 24 }
+    expect counts(0) == [sachet, pieces, 0, pieces]
+    expect owner().get("/orders").int_at("items.size") == if statuses[2] == 201 { 2 } else { 1 }
+    if statuses[2] == 201 { expect counts(1) == [sachet, 60, 0, 60] }
+  })
+}
+
+test "of two merges of one entry at once, only one happens" {
+  with_server(() => {
+    (sachet, entry) = (add_pack(add_product("Shampoo"), 1), add_entry("890", 24))
+    _ = add_order(shop.add_customer("Mrs Shah"), entry.pack_id, 2)
+    sizes = [12, 16]
+    statuses = simulate(only: [], () => {
+      tasks.map_index(2, i => shop.merge(entry, sachet, sizes[i]).status())
+    })
+
+    expect statuses.sorted() == [200, 404]
+    size = if statuses[0] == 200 { sizes[0] } else { sizes[1] }
+    expect counts(0) == [sachet, 2 * size, 0, 2 * size]
+    scanned = owner().get("/scan?barcode=890")
+    expect scanned.int_at("choices.size") == 1 and scanned.int_at("choices.0.pieces") == size
+  })
+}
+
+test "when a pack is sealed just as a merge would open it, only one of those happens" {
+  with_server(() => {
+    (tray, entry) = (add_pack(add_product("Eggs"), 30, is_sealed: false), add_entry("EGG", 7))
+    _ = add_order(shop.add_customer("Mrs Shah"), entry.pack_id, 6)
+    statuses = simulate(only: [], () => tasks.map_index(2, i => {
+      if i == 0 { return shop.merge(entry, tray, 1).status() }
+      owner().put("/packs/{tray}", `{"is_sealed":true}`).status()
+    }))
+
+    expect statuses.sorted() == [200, 409]
+    expect counts(0) == if statuses[0] == 200 { [tray, 0, 6, 6] } else { [entry.pack_id, 6, 0, 6] }
+  })
+}
+
+test "whatever fails, a merge that's retried is done once and in full" {
+  set_time_limit(5m)
+  with_server(() => {
+    (sachet, entry) = (add_pack(add_product("Shampoo"), 1), add_entry("890", 24))
+    _ = add_order(shop.add_customer("Mrs Shah"), entry.pack_id, 2)
+    _ = shop.add_listing(shop.add_supplier("Mehta"), entry.pack_id, 10, 200)
+    retrying = owner().with_header("idempotency-key", "k")
+    (path, body) = ("/entries/{entry.id}/merge", shop.merge_body(sachet, 12))
+
+    _ = simulate(() => retrying.post(path, body))
+    expect retrying.post(path, body).int_at("orders.0.pieces") == 24
+    expect counts(0) == [sachet, 24, 0, 24]
+    scanned = owner().get("/scan?barcode=890")
+    expect scanned.int_at("choices.size") == 1
+    expect scanned.int_at("suppliers.0.listing.pieces") == 120
   })
 }
