@@ -1,7 +1,10 @@
 // Tests of the whole book.
 import json
 import keys
+import server/access_test { Customer }
+import server/request_search
 import server/scenarios { kill, start }
+import server/test_db
 import ./shop { Entry, owner, with_server }
 import ./prices
 
@@ -150,4 +153,70 @@ test "the server agrees with a book that's kept in pieces" (steps: Steps) {
       model.compare()
     }
   })
+}
+
+// ## Every route
+// These two find each route by themselves, including any that's added later.
+
+fn set_up_shop(name: Str) -> Customer {
+  (helper, product) = (shop.add_helper(name), shop.add_product(name))
+  (strip, tray) = (shop.add_pack(product, 12), shop.add_pack(product, 30, is_sealed: false))
+  _ = shop.add_label(strip, "890", 24, 22)
+  (customer, supplier) = (shop.add_customer(name), shop.add_supplier(name))
+  (merged, waiting) = (shop.add_entry("890", 26), shop.add_entry("891", 2))
+  for pack_id in [merged.pack_id, waiting.pack_id, tray] {
+    _ = (shop.add_order(customer, pack_id, 2), shop.add_listing(supplier, pack_id, 10, 200))
+  }
+
+  _ = shop.add_pack(product, 144)
+  expect owner().delete("/packs/{shop.add_pack(product, 48)}").status() == 204
+  discounted = `{"name":"soap","barcode":"892","printed_price":35,"selling_price":34}`
+  expect helper.post("/entries", discounted).status() == 201
+  expect helper.get("/scan?barcode=890").status() == 200
+  expect owner().get("/entries/{waiting.id}/merge?pack_id={tray}&pieces=1").status() == 200
+  expect shop.merge(merged, strip, 12).status() == 200
+
+  Customer {
+    people: [owner(), helper],
+    refused: [
+      (helper, "/helpers/*"),
+      (helper, "/entries/:id/merge"),
+      (helper, "POST PUT DELETE /* except /entries /customers/* /orders/*"),
+    ],
+    never_changes: [
+      (
+        [helper],
+        """
+          select * from product join pack on pack.product_id = product.id
+          join label on label.pack_id = pack.id where not product.is_counter_entry
+          """,
+      ),
+      ([helper], "select * from listing"),
+    ],
+  }
+}
+
+test "a stranger can do nothing, and a helper only the counter's work" {
+  set_time_limit(5m)
+  access_test.run(with_server, set_up_shop, [:shared("/*")], read_rows: test_db.rows)
+}
+
+// The test above can't repeat these, since each only works once.
+test "a helper can't merge, or add or delete a pack" {
+  with_server(() => {
+    (raju, entry) = (shop.add_helper("Raju"), shop.add_entry("890", 24))
+    product = shop.add_product("Shampoo")
+    strip = shop.add_pack(product, 12)
+    expect raju.post("/entries/{entry.id}/merge", shop.merge_body(strip, 12)).status() == 403
+    expect raju.post("/products/{product}/packs", `{"pieces":1,"is_sealed":true}`).status() == 403
+    expect raju.delete("/packs/{strip}").status() == 403
+  })
+}
+
+// Each seed takes about 20 seconds.
+type FewSeeds = request_search.Seed where it < 8
+
+test "no request panics or gets a 500" (seed: FewSeeds) {
+  set_time_limit(5m)
+  request_search.run(with_server, seed, set_up_shop)
 }
