@@ -1,0 +1,125 @@
+#!/usr/bin/env python3
+"""Runs the built server on the largest values, and on a merge that races many helpers' orders."""
+import http.client
+import json
+import os
+import subprocess
+import threading
+import time
+from concurrent.futures import ThreadPoolExecutor
+
+TOKEN = "the owner's token for this script"
+ORDERS = 3000
+CHOICES = 500
+local = threading.local()
+
+
+def send(method, path, body=None):
+    if not hasattr(local, "connection"):
+        local.connection = http.client.HTTPConnection("127.0.0.1", int(os.environ["PORT"]))
+    headers = {"Authorization": f"Bearer {TOKEN}", "Content-Type": "application/json"}
+    local.connection.request(method, path, body and json.dumps(body), headers)
+    reply = local.connection.getresponse()
+    return reply.status, json.loads(reply.read())
+
+
+def ok(method, path, body=None):
+    status, reply = send(method, path, body)
+    assert status in (200, 201), (method, path, status, reply)
+    return reply
+
+
+def add(path, **body):
+    return ok("POST", path, body)
+
+
+def all_pages(path):
+    page = ok("GET", path)
+    yield from page["items"]
+    while page.get("next"):
+        page = ok("GET", f"{path}&after={page['next']}")
+        yield from page["items"]
+
+
+def wait_until_up(server):
+    for _ in range(600):
+        assert server.poll() is None, "the server stopped"
+        try:
+            return ok("GET", "/products")
+        except ConnectionError:
+            del local.connection
+            time.sleep(0.1)
+    raise AssertionError("the server didn't start")
+
+
+def largest_values():
+    name, barcode, million, crore = "श" * 100, "7" * 64, 10**6, 10**7
+    product = add("/products", name=name)["id"]
+    single = add(f"/products/{product}/packs", pieces=1, is_sealed=True)["id"]
+    entry = add("/entries", name=name, barcode=barcode, printed_price=crore)
+    customer, supplier = add("/customers", name=name)["id"], add("/suppliers", name=name)["id"]
+    add("/orders", customer_id=customer, pack_id=entry["pack_id"], packs=million, every_days=1)
+    add("/listings", supplier_id=supplier, pack_id=entry["pack_id"], packs=million, cost=crore)
+    add(f"/entries/{entry['id']}/merge", pack_id=single, pieces=million)
+
+    assert [order["pieces"] for order in all_pages(f"/orders?pack_id={single}")] == [10**12]
+    scanned = ok("GET", f"/scan?barcode={barcode}")
+    assert scanned["choices"][0]["selling_price"] == crore
+    assert scanned["suppliers"][0]["listing"]["pieces"] == 10**12
+
+
+def much_reused_barcode():
+    for rupees in range(1, CHOICES + 1):
+        add("/entries", name="something", barcode="REUSED", printed_price=rupees)
+    scanned = ok("GET", "/scan?barcode=REUSED")
+    assert scanned["must_choose"]
+    assert [choice["printed_price"] for choice in scanned["choices"]] == list(range(1, CHOICES + 1))
+
+
+def merge_among_orders():
+    product = add("/products", name="Shampoo")["id"]
+    box = add(f"/products/{product}/packs", pieces=50, is_sealed=False)["id"]
+    entry = add("/entries", name="blue shampoo", barcode="890", printed_price=24)
+    customer = add("/customers", name="The hostel")["id"]
+    expected, enough = {}, threading.Event()
+
+    # Each helper keeps taking orders for the entry until it's gone.
+    def take_orders():
+        try:
+            for count in range(1, 10 * ORDERS):
+                body = dict(customer_id=customer, pack_id=entry["pack_id"], packs=count, every_days=7)
+                status, order = send("POST", "/orders", body)
+                if status == 404:
+                    return
+                assert status == 201, (status, order)
+                expected[order["id"]] = count * 12
+                if len(expected) >= ORDERS:
+                    enough.set()
+        finally:
+            enough.set()
+
+    with ThreadPoolExecutor(4) as pool:
+        helpers = [pool.submit(take_orders) for _ in range(4)]
+        enough.wait()
+        del local.connection  # It may have been idle for too long.
+        started = time.monotonic()
+        merged = add(f"/entries/{entry['id']}/merge", pack_id=box, pieces=12)
+        print(f"merged {len(merged['orders'])} orders in {time.monotonic() - started:.2f} s")
+        for helper in helpers:
+            helper.result()
+
+    orders = all_pages(f"/orders?pack_id={box}")
+    assert len(expected) >= ORDERS
+    assert {order["id"]: order["packs"] * 50 + order["loose_pieces"] for order in orders} == expected
+
+
+with open("server.log", "w") as log:
+    server = subprocess.Popen(os.environ["PROGRAM"], env={**os.environ, "OWNER_TOKEN": TOKEN}, stderr=log)
+try:
+    wait_until_up(server)
+    largest_values()
+    much_reused_barcode()
+    merge_among_orders()
+finally:
+    server.terminate()
+    server.wait()
