@@ -17,3 +17,26 @@
 4. No selling price exceeds its pack's printed price.
 5. After a merge, every supplier still offers the same pieces for the same money.
 6. Only the shop's own people use the book, and only the owner merges or changes a price that's in it.
+
+## Other rules
+- A counter entry is a product with one sealed pack of one piece, and one label. Until it's merged,
+  its orders and listings count the thing that was scanned. It's renamed or deleted as any product is.
+- A helper may add an entry for a barcode that's already known, as when the price on it is new.
+- Only a counter entry can be merged, and not into another entry. For something really new, the owner
+  adds the product and its pack first. After a merge, the entry and its pack are gone.
+- A pack that a merge adds is sealed.
+- If the pack already has the entry's barcode at that printed price, its own selling price stands.
+- A merge never combines orders or listings, so each order has to make whole sealed packs by itself.
+- A barcode with several labels offers a choice even if their prices are the same.
+- A label with no selling price sells at its printed price.
+- A pack that may be opened has a `loose_piece_price` in a scan: its selling price divided by its
+  pieces, rounded down to the paisa.
+- A product has one pack of each size, and a pack's size never changes.
+- A pack can't be sealed while an order has loose pieces of it.
+- Nothing can be deleted while an order or a listing names it, or names one of its packs. Otherwise a
+  product takes its packs with it, and a pack its labels.
+- A barcode has 1 to 64 printable ASCII characters, and spaces around it are ignored. One of 12 digits,
+  or of 14 that begin with 0, is the same as its 13-digit form. Check digits aren't tested, so the shop
+  can make up codes for loose goods.
+- A name has up to 100 characters, and needn't be unique. A pack's size, or a count that's sent, is at
+  most 1,000,000. An amount is at most one crore rupees, in whole paise, and a printed price isn't 0.
