@@ -75,6 +75,40 @@ test "an old product with a new printed price keeps both prices" {
   })
 }
 
+test "an entry's discount goes with it, unless the pack has that label already" {
+  with_server(() => {
+    bar = add_pack(add_product("Soap"), 1)
+    expect shop.merge(add_entry("890", 38, 36.50), bar, 1).json_at("label.selling_price") == "36.50"
+    expect shop.merge(add_entry("890", 38, 30), bar, 1).json_at("label.selling_price") == "36.50"
+    expect shop.merge(add_entry("890", 38, 0), bar, 4).json_at("label.selling_price") == "0.00"
+
+    scanned = owner().get("/scan?barcode=890")
+    expect scanned.int_at("choices.size") == 2
+    expect scanned.json_at("choices.0.selling_price") == "36.50"
+    expect scanned.json_at("choices.1.selling_price") == "0.00"
+  })
+}
+
+test "each order keeps its customer and its days, and each listing its supplier and its cost" {
+  with_server(() => {
+    (sachet, entry) = (add_pack(add_product("Shampoo"), 1), add_entry("890", 24))
+    (shah, rao) = (shop.add_customer("Mrs Shah"), shop.add_customer("Mr Rao"))
+    (mehta, khan) = (shop.add_supplier("Mehta"), shop.add_supplier("Khan"))
+    _ = add_order(rao, entry.pack_id, 2, every_days: 30)
+    _ = add_order(shah, entry.pack_id, 1, every_days: 3)
+    _ = shop.add_listing(khan, entry.pack_id, 10, 199.99)
+    _ = shop.add_listing(mehta, entry.pack_id, 3, 63)
+
+    expect shop.merge(entry, sachet, 12).status() == 200
+    expect owner().get("/orders").json_at("items")
+      == `[{"id":1,"customer_id":2,"pack_id":1,"packs":24,"loose_pieces":0,"pieces":24,"every_days":30},`
+        + `{"id":2,"customer_id":1,"pack_id":1,"packs":12,"loose_pieces":0,"pieces":12,"every_days":3}]`
+    expect owner().get("/listings").json_at("items")
+      == `[{"id":1,"supplier_id":2,"pack_id":3,"packs":10,"pieces":120,"cost":199.99},`
+        + `{"id":2,"supplier_id":1,"pack_id":3,"packs":3,"pieces":36,"cost":63.00}]`
+  })
+}
+
 test "a merge that needs a fraction of a sealed pack is refused, and changes nothing" {
   with_server(() => {
     (strip, entry) = (add_pack(add_product("Shampoo"), 12), add_entry("890", 2))

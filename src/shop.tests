@@ -53,10 +53,15 @@ pub fn add_label(pack_id: Int, barcode: Str, printed: Rupees, selling: Rupees) -
 
 pub data Entry { id: Int, pack_id: Int }
 
-pub fn add_entry(barcode: Str, printed: Rupees) -> Entry {
+pub fn entry_body(barcode: Str, printed: Rupees, selling: Rupees? = none) -> Text {
   body =
     json.object().put("name", "new thing").put("barcode", barcode).put("printed_price", printed)
-  added = owner().post("/entries", body.finish())
+  price = selling else return body.finish()
+  body.put("selling_price", price).finish()
+}
+
+pub fn add_entry(barcode: Str, printed: Rupees, selling: Rupees? = none) -> Entry {
+  added = owner().post("/entries", entry_body(barcode, printed, selling))
   Entry { id: added.int_at("id"), pack_id: added.int_at("pack_id") }
 }
 
@@ -77,13 +82,19 @@ pub fn add_customer(name: Str) -> Int {
   owner().post("/customers", json.object().put("name", name).finish()).int_at("id")
 }
 
-pub fn order_body(customer_id: Int, pack_id: Int, packs: Int, loose_pieces: Int = 0) -> Text {
+pub fn order_body(
+  customer_id: Int,
+  pack_id: Int,
+  packs: Int,
+  loose_pieces: Int = 0,
+  every_days: Int = 7,
+) -> Text {
   ids = json.object().put("customer_id", customer_id).put("pack_id", pack_id)
-  ids.put("packs", packs).put("loose_pieces", loose_pieces).put("every_days", 7).finish()
+  ids.put("packs", packs).put("loose_pieces", loose_pieces).put("every_days", every_days).finish()
 }
 
-pub fn add_order(customer_id: Int, pack_id: Int, packs: Int) -> Int {
-  owner().post("/orders", order_body(customer_id, pack_id, packs)).int_at("id")
+pub fn add_order(customer_id: Int, pack_id: Int, packs: Int, every_days: Int = 7) -> Int {
+  owner().post("/orders", order_body(customer_id, pack_id, packs, 0, every_days)).int_at("id")
 }
 
 pub fn merge_body(pack_id: Int, pieces: Int) -> Text {
