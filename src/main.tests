@@ -3,16 +3,17 @@ import json
 import keys
 import server/access_test { Customer }
 import server/request_search
-import server/scenarios { kill, start }
+import server/scenarios { Reply, TestClient, kill, start }
 import server/test_db
 import ./shop { Entry, owner, with_server }
-import ./prices
+import ./prices { Rupees }
 
 with scenarios, Keys, keys.KeyChecks = shop.secrets()
 
 // ## Against a model
 // The model counts in pieces alone, and calls nothing of the server's. There are few barcodes,
-// prices and sizes, so that steps often meet.
+// prices and sizes, so that steps often meet. But no two orders have the same days, and no two
+// listings the same cost, so that a mix-up shows.
 
 type Code = first | second
 
@@ -21,6 +22,14 @@ table Printed | rupees: Int {
   new_price   | 24
 }
 
+type Discount = Int where 0 <= it <= 2
+
+// What's on a label.
+data Tag { code: Code, printed: Printed, discount: Discount }
+
+fn Tag.printed_price(self) -> Rupees { Rupees(@printed.rupees) }
+fn Tag.selling_price(self) -> Rupees { Rupees(@printed.rupees - @discount) }
+
 table Holds  | pieces: Int {
   one        | 1
   half_strip | 6
@@ -28,48 +37,83 @@ table Holds  | pieces: Int {
   tray       | 30
 }
 
-table Shelf | pieces: Int {
-  single    | 1
-  strip     | 12
-  tray      | 30
+// The packs that the shop starts with.
+table Shelf   | product_id: Int | pieces: Int | starts_sealed: Bool {
+  single      | 1               | 1           | true
+  strip       | 1               | 12          | true
+  tray        | 1               | 30          | false
+  other_strip | 2               | 12          | true
+  other_tray  | 2               | 30          | false
 }
 
 type Few = Int where 1 <= it <= 12
 type Counts = List<Few> where it.size <= 3
+type Age = oldest | newest
 
 type Step =
-  | enter(Code, Printed, Counts)  // It gets an order and a listing for each count.
-  | merge(Holds, Shelf)           // This takes the oldest entry.
+  | enter(Tag, Counts)      // It gets an order and a listing for each count.
+  | stock(Shelf, Tag, Few)  // A real pack gets a label, an order and a listing.
+  | merge(Age, Holds, Shelf)
   | toggle_seal(Shelf)
   | crash
 
 type Steps = List<Step> where it.size <= 14
 
-// `entry_id` is none once it belongs to the product.
-data ModelLabel { code: Code, rupees: Int, pieces: Int, entry_id: Int? }
-data ModelOrder { pieces: Int, pack_id: Int, listed_pieces: Int }
+// An entry is a product too, until it's merged.
+data ModelLabel { product_id: Int, pieces: Int, tag: Tag }
+data ModelOrder { customer_id: Int, pack_id: Int, pieces: Int, every_days: Int }
+data ModelListing { supplier_id: Int, product_id: Int, pieces: Int, cost: Rupees }
 
 data Model {
   shelf_ids: List<Int>,
-  is_sealed: List<Bool> = [true, true, false],
+  is_sealed: List<Bool> = Shelf.all.map(shelf => shelf.starts_sealed),
   waiting: List<Entry> = [],
   labels: List<ModelLabel> = [],
   orders: List<ModelOrder> = [],
+  listings: List<ModelListing> = [],
 }
 
-fn Model.enter(edit self, code: Code, rupees: Int, counts: [Few]) {
-  entry = shop.add_entry(code.name, prices.Rupees(rupees))
+// Returns false if the pack has that barcode and printed price already.
+fn Model.add_label(edit self, new: ModelLabel) -> Bool {
+  is_known = @labels.any(label => {
+    (label.product_id, label.pieces, label.tag.code, label.tag.printed)
+      == (new.product_id, new.pieces, new.tag.code, new.tag.printed)
+  })
+
+  if not is_known { @labels.push(new) }
+  not is_known
+}
+
+fn Model.order_and_list(edit self, product_id: Int, pack_id: Int, pack_size: Int, packs: Int) {
+  (number, pieces) = (@orders.size + 1, packs * pack_size)
+  (customer_id, supplier_id, cost) = (1 + number % 3, 1 + number % 2, Rupees(number) + 99.99)
+  _ = shop.add_order(customer_id, pack_id, packs, every_days: number)
+  _ = shop.add_listing(supplier_id, pack_id, packs, cost)
+  @orders.push(ModelOrder { customer_id, pack_id, pieces, every_days: number })
+  @listings.push(ModelListing { supplier_id, product_id, pieces, cost })
+}
+
+fn Model.enter(edit self, helper: TestClient, tag: Tag, counts: [Few]) {
+  body = shop.entry_body(tag.code.name, tag.printed_price(), tag.selling_price())
+  added = helper.post("/entries", body)
+  entry = Entry { id: added.int_at("id"), pack_id: added.int_at("pack_id") }
   @waiting.push(entry)
-  @labels.push(ModelLabel { code, rupees, pieces: 1, entry_id: entry.id })
-  for count in counts {
-    _ = (shop.add_order(1, entry.pack_id, count), shop.add_listing(1, entry.pack_id, count, 99.99))
-    @orders.push(ModelOrder { pieces: count, pack_id: entry.pack_id, listed_pieces: count })
-  }
+  expect @add_label(ModelLabel { product_id: entry.id, pieces: 1, tag })
+  for count in counts { @order_and_list(entry.id, entry.pack_id, 1, count) }
 }
 
-fn Model.merge(edit self, each: Int, shelf: Shelf) {
-  entry = copy (@waiting.first() else return)
+fn Model.stock(edit self, shelf: Shelf, tag: Tag, count: Int) {
   pack_id = @shelf_ids[Int(shelf)]
+  is_new = @add_label(ModelLabel { product_id: shelf.product_id, pieces: shelf.pieces, tag })
+  body = shop.label_body(tag.code.name, tag.printed_price(), tag.selling_price())
+  expect owner().post("/packs/{pack_id}/labels", body).status() == if is_new { 201 } else { 409 }
+  @order_and_list(shelf.product_id, pack_id, shelf.pieces, count)
+}
+
+fn Model.merge(edit self, age: Age, each: Int, shelf: Shelf) {
+  if @waiting.is_empty() { return }
+  position = if age == :oldest { 0 } else { @waiting.size - 1 }
+  (entry, pack_id) = (copy @waiting[position], @shelf_ids[Int(shelf)])
   is_refused = @is_sealed[Int(shelf)]
     and @orders.any(
       order => order.pack_id == entry.pack_id and order.pieces * each % shelf.pieces != 0
@@ -78,18 +122,22 @@ fn Model.merge(edit self, each: Int, shelf: Shelf) {
   expect shop.merge(entry, pack_id, each).status() == if is_refused { 409 } else { 200 }
   if is_refused { return }
 
-  _ = @waiting.remove(0)
+  _ = @waiting.remove(position)
   for edit order in @orders {
     if order.pack_id != entry.pack_id { continue }
-    order = ModelOrder {
-      pieces: order.pieces * each,
-      pack_id,
-      listed_pieces: order.listed_pieces * each,
-    }
+    order.pack_id = pack_id
+    order.pieces *= each
   }
 
-  at = @labels.find_where(label => label.entry_id == entry.id) else panic("an entry has a label")
-  @labels.push_unique(ModelLabel { ..@labels.remove(at), pieces: each, entry_id: none })
+  for edit listing in @listings {
+    if listing.product_id != entry.id { continue }
+    listing.product_id = shelf.product_id
+    listing.pieces *= each
+  }
+
+  at = @labels.find_where(label => label.product_id == entry.id) else panic("an entry has a label")
+  tag = @labels.remove(at).tag
+  _ = @add_label(ModelLabel { product_id: shelf.product_id, pieces: each, tag })
 }
 
 fn Model.toggle_seal(edit self, shelf: Shelf) {
@@ -101,48 +149,61 @@ fn Model.toggle_seal(edit self, shelf: Shelf) {
   if not is_refused { @is_sealed[Int(shelf)] = seals }
 }
 
+// Returns these fields of each item in one of the reply's lists, with spaces between them.
+fn lines(reply: Reply, list: Str, fields: [Str]) -> List<Text> {
+  List.filled_by(reply.int_at("{list}.size"), i => {
+    fields.map(field => reply.json_at("{list}.{i}.{field}")).join(" ")
+  })
+}
+
 fn Model.compare(self) {
-  (orders, listings) = (owner().get("/orders"), owner().get("/listings"))
-  expect orders.int_at("items.size") == @orders.size
-    and listings.int_at("items.size") == @orders.size
-  for i, order in @orders {
-    expect orders.int_at("items.{i}.pieces") == order.pieces
-    expect orders.int_at("items.{i}.pack_id") == order.pack_id
-    expect listings.int_at("items.{i}.pieces") == order.listed_pieces
-    expect listings.json_at("items.{i}.cost") == "99.99"
-  }
+  expect lines(owner().get("/entries"), "items", ["id"]) == @waiting.map(entry => "{entry.id}")
+  expect lines(owner().get("/orders"), "items", ["customer_id", "pack_id", "pieces", "every_days"])
+    == @orders.map(o => "{o.customer_id} {o.pack_id} {o.pieces} {o.every_days}")
+  expect lines(owner().get("/listings"), "items", ["supplier_id", "pieces", "cost"])
+    == @listings.map(listing => "{listing.supplier_id} {listing.pieces} {listing.cost}")
+  for code in Code.all { @compare_scan(code) }
+}
 
-  for code in Code.all {
-    expected = @labels
-      .filter(label => label.code == code)
-      .map(label => "{label.pieces} for {label.rupees}.00")
-    scanned = owner().get("/scan?barcode={code.name}")
-    expect scanned.status() == if expected.is_empty() { 404 } else { 200 }
-    if expected.is_empty() { continue }
+fn Model.compare_scan(self, code: Code) {
+  labels = @labels.filter(label => label.tag.code == code)
+  scanned = owner().get("/scan?barcode={code.name}")
+  expect scanned.status() == if labels.is_empty() { 404 } else { 200 }
+  if labels.is_empty() { return }
 
-    offered = List.filled_by(scanned.int_at("choices.size"), i => {
-      "{scanned.int_at("choices.{i}.pieces")} for {scanned.json_at("choices.{i}.printed_price")}"
-    })
+  choices = labels.map(label => {
+    "{label.product_id} {label.pieces} {label.tag.printed_price()} {label.tag.selling_price()}"
+  })
 
-    expect offered.sorted() == expected.sorted()
-    expect scanned.json_at("must_choose") == "{expected.size > 1}"
-  }
+  offered = lines(scanned, "choices", ["product_id", "pieces", "printed_price", "selling_price"])
+  expect offered.sorted() == choices.sorted()
+  expect scanned.json_at("must_choose") == "{labels.size > 1}"
+
+  sources = @listings
+    .filter(listing => labels.any(label => label.product_id == listing.product_id))
+    .map(listing => "{listing.product_id} {listing.cost}")
+  expect lines(scanned, "suppliers", ["product_id", "listing.cost"]).sorted() == sources.sorted()
 }
 
 test "the server agrees with a book that's kept in pieces" (steps: Steps) {
   set_time_limit(5m)
   with_server(() => {
-    product = shop.add_product("Shampoo")
-    _ = (shop.add_customer("Mrs Shah"), shop.add_supplier("Mehta"))
+    raju = shop.add_helper("Raju")
+    for name in ["Shampoo", "Hair oil"] { _ = shop.add_product(name) }
+    for name in ["Mrs Shah", "Mr Rao", "The hostel"] { _ = shop.add_customer(name) }
+    for name in ["Mehta", "Khan"] { _ = shop.add_supplier(name) }
     var model = Model {
-      shelf_ids: Shelf.all.map(shelf => shop.add_pack(product, shelf.pieces, shelf != :tray)),
+      shelf_ids: Shelf.all.map(
+        shelf => shop.add_pack(shelf.product_id, shelf.pieces, shelf.starts_sealed)
+      ),
     }
 
-    model.enter(:first, 20, [2, 6])
+    model.enter(raju, Tag { code: :first, printed: :old_price, discount: 1 }, [2, 6])
     for step in steps {
       match step {
-        :enter(code, printed, counts) => model.enter(code, printed.rupees, counts)
-        :merge(holds, shelf) => model.merge(holds.pieces, shelf)
+        :enter(tag, counts) => model.enter(raju, tag, counts)
+        :stock(shelf, tag, count) => model.stock(shelf, tag, count)
+        :merge(age, holds, shelf) => model.merge(age, holds.pieces, shelf)
         :toggle_seal(shelf) => model.toggle_seal(shelf)
         :crash => {
           kill()
@@ -150,6 +211,12 @@ test "the server agrees with a book that's kept in pieces" (steps: Steps) {
         }
       }
 
+      model.compare()
+    }
+
+    // No run ends without merging what it entered. Any count fits single pieces.
+    while not model.waiting.is_empty() {
+      model.merge(:oldest, 12, :single)
       model.compare()
     }
   })
