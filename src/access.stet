@@ -96,21 +96,22 @@ pub fn labels() -> sql.Rows<Labels> { Labels.rows().read_only() }
 pub fn labels_to_edit(_: Owner) -> sql.Writable<Labels, sql.Everyone> { Labels.rows() }
 
 // ## Counter entries
-// A helper adds to the catalog only through these, which reach nothing but counter entries.
+// A helper adds to the catalog only through these, and only the rows of a counter entry. Their
+// first condition is false, so no update, upsert or delete through them reaches a row that's there.
 
 pub fn entries_to_add(_: Worker) -> sql.Writable<Products, sql.Everyone> {
-  Products.rows().restrict_to("is_counter_entry")
+  Products.rows().restrict_to("false", after_write: "is_counter_entry")
 }
 
 pub fn entry_packs_to_add(_: Worker) -> sql.Writable<Packs, sql.Everyone> {
-  Packs.rows().restrict_to("""
+  Packs.rows().restrict_to("false", after_write: """
     exists (
       select 1 from {products()} where product.id = pack.product_id and product.is_counter_entry)
     """)
 }
 
 pub fn entry_labels_to_add(_: Worker) -> sql.Writable<Labels, sql.Everyone> {
-  Labels.rows().restrict_to("""
+  Labels.rows().restrict_to("false", after_write: """
     exists (
       select 1 from {packs()} join {products()} on product.id = pack.product_id
       where pack.id = label.pack_id and product.is_counter_entry)

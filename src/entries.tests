@@ -31,6 +31,21 @@ test "an entry for a known barcode becomes another choice" {
   })
 }
 
+test "a helper's entry leaves a waiting one with the same barcode and printed price alone" {
+  with_server(() => {
+    raju = shop.add_helper("Raju")
+    _ = shop.add_entry("890", 24, 23)
+    waiting = owner().get("/entries").json_at("items.0")
+    expect raju.post("/entries", shop.entry_body("890", 24, 1)).status() == 201
+    expect raju.post("/entries", shop.entry_body("890", 24)).status() == 201
+
+    listed = owner().get("/entries")
+    expect listed.int_at("items.size") == 3 and listed.json_at("items.0") == waiting
+    expect listed.json_at("items.1.selling_price") == "1.00"
+    expect listed.json_at("items.2.selling_price") == "24.00"
+  })
+}
+
 test "an entry can't sell above its printed price" {
   with_server(() => {
     body = `{"name":"cold drink","barcode":"890","printed_price":20,"selling_price":22}`

@@ -243,6 +243,9 @@ fn set_up_shop(name: Str) -> Customer {
   expect owner().get("/entries/{waiting.id}/merge?pack_id={tray}&pieces=1").status() == 200
   expect shop.merge(merged, strip, 12).status() == 200
 
+  // The test sends the helper's entry again, and this one's price would show an overwrite.
+  last = shop.add_entry("892", 35, 33)
+
   Customer {
     people: [owner(), helper],
     refused: [
@@ -251,14 +254,18 @@ fn set_up_shop(name: Str) -> Customer {
       (helper, "POST PUT DELETE /* except /entries /customers/* /orders/*"),
     ],
     never_changes: [
+      // This is the whole catalog, but for the entries that a helper adds from here on.
       (
         [helper],
         """
-          select * from product join pack on pack.product_id = product.id
-          join label on label.pack_id = pack.id where not product.is_counter_entry
+          select * from product left join pack on pack.product_id = product.id
+          left join label on label.pack_id = pack.id
+          where (not product.is_counter_entry or product.id <= {last.id})
           """,
       ),
       ([helper], "select * from listing"),
+      ([helper], "select * from supplier"),
+      ([helper], "select id, name, token_hash::text from helper"),
     ],
   }
 }

@@ -1,8 +1,9 @@
 import keys
 import tasks
 import server/scenarios
-import server/test_db
-import ./shop { add_entry, add_label, add_order, add_pack, add_product, owner, with_server }
+import ./shop {
+  add_entry, add_label, add_order, add_pack, add_product, owner, whole_book, with_server,
+}
 
 with scenarios, Keys, keys.KeyChecks = shop.secrets()
 
@@ -10,16 +11,6 @@ with scenarios, Keys, keys.KeyChecks = shop.secrets()
 fn counts(index: Int) -> List<Int> {
   listed = owner().get("/orders")
   ["pack_id", "packs", "loose_pieces", "pieces"].map(name => listed.int_at("items.{index}.{name}"))
-}
-
-fn whole_book() -> List<List<List<Text?>>> {
-  [
-    test_db.rows("select * from product order by id"),
-    test_db.rows("select * from pack order by id"),
-    test_db.rows("select * from label order by id"),
-    test_db.rows("select * from listing order by id"),
-    test_db.rows("select * from regular_order order by id"),
-  ]
 }
 
 test "the entry turns out to be a strip of twelve sachets" {

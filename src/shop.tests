@@ -105,6 +105,16 @@ pub fn merge(entry: Entry, pack_id: Int, pieces: Int) -> Reply {
   owner().post("/entries/{entry.id}/merge", merge_body(pack_id, pieces))
 }
 
+pub fn whole_book() -> List<List<List<Text?>>> {
+  [
+    test_db.rows("select * from product order by id"),
+    test_db.rows("select * from pack order by id"),
+    test_db.rows("select * from label order by id"),
+    test_db.rows("select * from listing order by id"),
+    test_db.rows("select * from regular_order order by id"),
+  ]
+}
+
 // Sends a statement straight to the scene's database, past every route's checks.
 pub fn database_accepts(statement: sql.Statement) -> Bool {
   with db.Pool = db.new_pool(), db.Db = test_db.of_scene() {
