@@ -2,6 +2,7 @@
 import server/db
 import server/db_rules
 import server/idempotency_sql
+import ./merge_checks
 
 pub type Migrations {}
 
@@ -105,5 +106,8 @@ pub Migrations is db.Schema {
       "loose_pieces = 0 or not (select is_sealed from pack where pack.id = regular_order.pack_id)",
       message: "a regular order would need a fraction of a sealed pack",
     ),
+    merge_checks.settings,
+    merge_checks.orders,
+    merge_checks.packs,
   ]
 }

@@ -8,6 +8,7 @@ import ./access { Owner }
 import ./counting { EntryOrder, PackSize, Packing, Recounted }
 import ./entries { Entry }
 import ./labels { Label }
+import ./merge_checks
 import ./packs { Pack }
 import ./suppliers { Listing }
 
@@ -56,6 +57,7 @@ data Merged is Json { label: Label, listings: List<Listing>, orders: List<Recoun
 
 fn merge(owner: Owner, edit tx: Tx, id: Int, wanted: Wanted) -> Merged {
   Plan { entry, into, orders } = plan(edit tx, id, wanted)
+  merge_checks.begin(edit tx, entry.pack_id, wanted.pack_id, wanted.pieces)
   save_orders(owner, edit tx, into, orders)
 
   // The label and the listings describe the very thing that was scanned, so they go to a pack of

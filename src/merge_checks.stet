@@ -1,0 +1,64 @@
+// The database checks each write that a merge makes against the row as it was. One that breaks a
+// rule is a bug of ours, so the merge is rolled back and fails with 500.
+//
+// These are plain triggers, because a rule from server/db_rules can't tell a merge's write from a
+// helper's correction. A merge announces itself in settings that end with its transaction, and no
+// other write runs the checks. Like any migration, a step that has run can't be edited. To change a
+// check, add a step that replaces its function.
+import server/db { Tx }
+import ./counting { PackSize }
+
+// From here to the end of the transaction, the database allows only this merge's writes.
+pub fn begin(edit tx: Tx, entry_pack_id: Int, into_pack_id: Int, pieces_each: PackSize) {
+  tx.execute("""
+    select set_config('merge.entry_pack_id', {entry_pack_id}::bigint::text, true),
+      set_config('merge.into_pack_id', {into_pack_id}::bigint::text, true),
+      set_config('merge.pieces_each', {pieces_each}::bigint::text, true)
+    """)
+}
+
+// `this_merge` returns one of those settings, or null outside a merge.
+pub const settings: db.Step = db.step(
+  "create_this_merge",
+  """
+    create function this_merge(name text) returns bigint language sql stable as $$
+      select nullif(current_setting('merge.' || name, true), '')::bigint
+    $$
+    """,
+)
+
+// Rule 1. A merge adds and deletes no order, and changes only the entry's. Each keeps its pieces,
+// and every column that isn't about counting them, even one that's added later.
+pub const orders: db.Step = db.step(
+  "merge_keeps_orders",
+  """
+    create function merge_keeps_orders() returns trigger language plpgsql as $$
+    begin
+      if old.pack_id = this_merge('entry_pack_id')
+        and new.pack_id = this_merge('into_pack_id')
+        and new.packs * (select pieces from pack where id = new.pack_id) + new.loose_pieces
+          = old.packs * this_merge('pieces_each')
+        and to_jsonb(new) - array['pack_id', 'packs', 'loose_pieces']
+          = to_jsonb(old) - array['pack_id', 'packs', 'loose_pieces']
+      then return null; end if;
+      raise 'a merge may only recount its entry''s orders, piece for piece';
+    end $$;
+    create trigger merge_keeps_orders after insert or update or delete on regular_order
+      for each row when (this_merge('pieces_each') is not null)
+      execute function merge_keeps_orders()
+    """,
+)
+
+// Rule 2. A merge can't make its orders fit by unsealing or resizing a pack.
+pub const packs: db.Step = db.step(
+  "merge_keeps_packs",
+  """
+    create function merge_keeps_packs() returns trigger language plpgsql as $$
+    begin
+      raise 'a merge may not change a pack';
+    end $$;
+    create trigger merge_keeps_packs after update on pack
+      for each row when (this_merge('pieces_each') is not null)
+      execute function merge_keeps_packs()
+    """,
+)

@@ -1,0 +1,84 @@
+// These send a faulty merge's statements straight to the database.
+import keys
+import sql
+import server/scenarios
+import server/test_db
+import ./shop { add_order, add_pack, add_product, with_server }
+
+with scenarios, Keys, keys.KeyChecks = shop.secrets()
+
+// Each one of the entry, whose pack is 5, is to hold 12 pieces and be counted in pack 1.
+fn with_book(scene: fn()) {
+  with_server(() => {
+    (shampoo, oil) = (add_product("Shampoo"), add_product("Hair oil"))
+    expect add_pack(shampoo, 8, is_sealed: false) == 1
+    expect [add_pack(shampoo, 12), add_pack(shampoo, 24), add_pack(oil, 12)] == [2, 3, 4]
+    expect shop.add_entry("890", 24, 22).pack_id == 5
+
+    (shah, rao) = (shop.add_customer("Mrs Shah"), shop.add_customer("Mr Rao"))
+    expect [add_order(shah, 5, 3, every_days: 30), add_order(rao, 1, 2, every_days: 3)] == [1, 2]
+    scene()
+  })
+}
+
+// Whether the database takes these writes, each of which has to change a row. None is committed.
+fn accepts(writes: [sql.Statement], in_merge: Bool) -> Bool {
+  with db.Pool = db.new_pool(), db.Db = test_db.of_scene() {
+    db.transaction(tx => {
+      if in_merge { begin(edit tx, 5, 1, 12) }
+      for write in writes {
+        changed = tx.execute_and_count(write)
+        expect changed > 0
+      }
+
+      tx.rollback()
+    }) catch _ {
+      return false
+    }
+  }
+
+  true
+}
+
+fn merge_may(writes: [sql.Statement]) -> Bool { accepts(writes, in_merge: true) }
+
+// Nothing else is wrong with such writes, since they're accepted outside a merge.
+fn merge_may_not(writes: [sql.Statement]) -> Bool {
+  not accepts(writes, in_merge: true) and accepts(writes, in_merge: false)
+}
+
+fn recount_order() -> sql.Statement {
+  "update regular_order set pack_id = 1, packs = 4, loose_pieces = 4 where id = 1"
+}
+
+test "a merge has to give an order exactly its pieces, in the chosen pack" {
+  with_book(() => {
+    expect merge_may([recount_order()])
+    expect merge_may_not(["update regular_order set pack_id = 1 where id = 1"])
+    expect merge_may_not(["update regular_order set pack_id = 1, packs = 4 where id = 1"])
+    expect merge_may_not(["update regular_order set pack_id = 1, packs = 5 where id = 1"])
+    expect merge_may_not(["update regular_order set pack_id = 4 where id = 1"])
+  })
+}
+
+test "a merge can't change an order's customer or days, at once or afterward" {
+  with_book(() => {
+    expect merge_may_not([
+      "update regular_order set pack_id = 1, packs = 4, loose_pieces = 4, every_days = 7 where id = 1",
+    ])
+    expect merge_may_not([
+      "update regular_order set pack_id = 1, packs = 4, loose_pieces = 4, customer_id = 2 where id = 1",
+    ])
+    expect merge_may_not([recount_order(), "update regular_order set every_days = 7 where id = 1"])
+  })
+}
+
+test "a merge can't add or delete an order, recount another pack's, or change a pack" {
+  with_book(() => {
+    expect merge_may_not(["delete from regular_order where id = 1"])
+    expect merge_may_not(["insert into regular_order values (9, 1, 1, 4, 4, 30)"])
+    expect merge_may_not(["update regular_order set packs = 3 where id = 2"])
+    expect merge_may_not(["update pack set is_sealed = false where id = 2"])
+    expect merge_may_not([recount_order(), "update pack set pieces = 9 where id = 1"])
+  })
+}
