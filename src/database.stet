@@ -109,5 +109,6 @@ pub Migrations is db.Schema {
     merge_checks.settings,
     merge_checks.orders,
     merge_checks.packs,
+    merge_checks.listings,
   ]
 }

@@ -62,3 +62,25 @@ pub const packs: db.Step = db.step(
       execute function merge_keeps_packs()
     """,
 )
+
+// Rule 5. A merge adds and deletes no listing, and changes only the entry's. Each goes to a pack of
+// the chosen product, where its lot holds the same pieces, and keeps its supplier and its cost.
+pub const listings: db.Step = db.step(
+  "merge_keeps_listings",
+  """
+    create function merge_keeps_listings() returns trigger language plpgsql as $$
+    begin
+      if old.pack_id = this_merge('entry_pack_id')
+        and exists (
+          select 1 from pack join pack chosen on chosen.product_id = pack.product_id
+          where pack.id = new.pack_id and chosen.id = this_merge('into_pack_id')
+            and new.packs * pack.pieces = old.packs * this_merge('pieces_each'))
+        and to_jsonb(new) - array['pack_id', 'packs'] = to_jsonb(old) - array['pack_id', 'packs']
+      then return null; end if;
+      raise 'a merge may only move its entry''s listings, at the same pieces for the same money';
+    end $$;
+    create trigger merge_keeps_listings after insert or update or delete on listing
+      for each row when (this_merge('pieces_each') is not null)
+      execute function merge_keeps_listings()
+    """,
+)

@@ -17,6 +17,9 @@ fn with_book(scene: fn()) {
 
     (shah, rao) = (shop.add_customer("Mrs Shah"), shop.add_customer("Mr Rao"))
     expect [add_order(shah, 5, 3, every_days: 30), add_order(rao, 1, 2, every_days: 3)] == [1, 2]
+
+    (mehta, khan) = (shop.add_supplier("Mehta"), shop.add_supplier("Khan"))
+    expect [shop.add_listing(mehta, 5, 10, 200), shop.add_listing(khan, 3, 2, 90)] == [1, 2]
     scene()
   })
 }
@@ -80,5 +83,25 @@ test "a merge can't add or delete an order, recount another pack's, or change a 
     expect merge_may_not(["update regular_order set packs = 3 where id = 2"])
     expect merge_may_not(["update pack set is_sealed = false where id = 2"])
     expect merge_may_not([recount_order(), "update pack set pieces = 9 where id = 1"])
+  })
+}
+
+test "a merge has to leave a listing with the same pieces of the product for the same money" {
+  with_book(() => {
+    expect merge_may(["update listing set pack_id = 2 where id = 1"])
+    expect merge_may(["update listing set pack_id = 3, packs = 5 where id = 1"])
+    expect merge_may_not(["update listing set pack_id = 1 where id = 1"])
+    expect merge_may_not(["update listing set pack_id = 2, packs = 120 where id = 1"])
+    expect merge_may_not(["update listing set pack_id = 4 where id = 1"])
+    expect merge_may_not(["update listing set pack_id = 2, cost = 200.01 where id = 1"])
+    expect merge_may_not(["update listing set pack_id = 2, supplier_id = 2 where id = 1"])
+  })
+}
+
+test "a merge can't add or delete a listing, or move another pack's" {
+  with_book(() => {
+    expect merge_may_not(["delete from listing where id = 1"])
+    expect merge_may_not(["insert into listing values (9, 1, 2, 10, 200)"])
+    expect merge_may_not(["update listing set pack_id = 2 where id = 2"])
   })
 }
