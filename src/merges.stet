@@ -73,11 +73,17 @@ fn merge(owner: Owner, edit tx: Tx, id: Int, wanted: Wanted) -> Merged {
 
 fn save_orders(owner: Owner, edit tx: Tx, into: Pack, orders: [Recounted]) {
   rows = access.orders_to_edit(http.caller_of_staff(owner))
-  for order in orders {
+
+  // A statement for each order is slow, and so is a search of one long list for each.
+  for batch in orders.chunks(200) {
+    ids = batch.map(order => order.id)
+    whole_packs = batch.map(order => order.packs)
+    loose_pieces = batch.map(order => order.loose_pieces)
     tx.must_change("""
-      update {rows}
-      set pack_id = {into.id}, packs = {order.packs}, loose_pieces = {order.loose_pieces}
-      where id = {order.id}
+      update {rows} set pack_id = {into.id},
+        packs = ({whole_packs}::bigint[])[array_position({ids}::bigint[], id)],
+        loose_pieces = ({loose_pieces}::bigint[])[array_position({ids}::bigint[], id)]
+      where id = any({ids})
       """)
   }
 }
