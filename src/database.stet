@@ -110,5 +110,6 @@ pub Migrations is db.Schema {
     merge_checks.orders,
     merge_checks.packs,
     merge_checks.listings,
+    merge_checks.labels,
   ]
 }

@@ -84,3 +84,30 @@ pub const listings: db.Step = db.step(
       execute function merge_keeps_listings()
     """,
 )
+
+// Rules 3 and 4. A merge changes no label. It may add only a copy of the entry's, with its selling
+// price, to the chosen product's pack of the entry's size. It may delete only the entry's, and only
+// once that pack has the barcode at that printed price.
+pub const labels: db.Step = db.step(
+  "merge_keeps_labels",
+  """
+    create function merge_keeps_labels() returns trigger language plpgsql as $$
+    declare same_size bigint := (
+      select pack.id from pack join pack chosen on chosen.product_id = pack.product_id
+      where chosen.id = this_merge('into_pack_id') and pack.pieces = this_merge('pieces_each'));
+    begin
+      if tg_op = 'INSERT' and new.pack_id = same_size and exists (
+        select 1 from label where pack_id = this_merge('entry_pack_id') and barcode = new.barcode
+          and printed_price = new.printed_price and selling_price = new.selling_price)
+      then return null; end if;
+      if tg_op = 'DELETE' and old.pack_id = this_merge('entry_pack_id') and exists (
+        select 1 from label where pack_id = same_size and barcode = old.barcode
+          and printed_price = old.printed_price)
+      then return null; end if;
+      raise 'a merge may only carry its entry''s label over, with its barcode and prices';
+    end $$;
+    create trigger merge_keeps_labels after insert or update or delete on label
+      for each row when (this_merge('pieces_each') is not null)
+      execute function merge_keeps_labels()
+    """,
+)

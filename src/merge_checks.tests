@@ -3,7 +3,8 @@ import keys
 import sql
 import server/scenarios
 import server/test_db
-import ./shop { add_order, add_pack, add_product, with_server }
+import ./prices { Rupees }
+import ./shop { add_order, add_pack, add_product, owner, with_server }
 
 with scenarios, Keys, keys.KeyChecks = shop.secrets()
 
@@ -103,5 +104,44 @@ test "a merge can't add or delete a listing, or move another pack's" {
     expect merge_may_not(["delete from listing where id = 1"])
     expect merge_may_not(["insert into listing values (9, 1, 2, 10, 200)"])
     expect merge_may_not(["update listing set pack_id = 2 where id = 2"])
+  })
+}
+
+fn add_label(pack_id: Int, barcode: Str, printed: Rupees, selling: Rupees) -> sql.Statement {
+  """
+    insert into label (pack_id, barcode, printed_price, selling_price)
+    values ({pack_id}, {barcode}, {printed}, {selling})
+    """
+}
+
+test "a merge may add only the entry's own label, to a pack of its size" {
+  with_book(() => {
+    expect merge_may([add_label(2, "890", 24, 22)])
+    expect merge_may_not([add_label(2, "890", 24, 24)])
+    expect merge_may_not([add_label(2, "890", 22, 22)])
+    expect merge_may_not([add_label(2, "891", 24, 22)])
+    expect merge_may_not([add_label(1, "890", 24, 22)])
+    expect merge_may_not([add_label(4, "890", 24, 22)])
+  })
+}
+
+test "a merge can't drop a printed price, or change a label that's there" {
+  with_book(() => {
+    _ = (owner().delete("/orders/1"), owner().delete("/listings/1"))
+    delete_entry: sql.Statement = "delete from product where is_counter_entry"
+
+    // None of these stands in for the entry's label.
+    older = shop.add_label(2, "890", 22, 22)
+    _ = (shop.add_label(2, "891", 24, 22), shop.add_label(3, "890", 24, 22))
+    expect merge_may_not([delete_entry])
+    expect merge_may([add_label(2, "890", 24, 22), delete_entry])
+    expect merge_may_not(["delete from label where id = {older}"])
+    expect merge_may_not(["update label set printed_price = 24 where id = {older}"])
+
+    // This one does, and its own selling price stands.
+    twin = shop.add_label(2, "890", 24, 23)
+    expect merge_may([delete_entry])
+    expect merge_may_not(["update label set selling_price = 22 where id = {twin}"])
+    expect merge_may_not(["delete from label where pack_id = 3"])
   })
 }
