@@ -20,6 +20,10 @@ import ./products
 import ./scans
 import ./suppliers
 
+// No other route does a merge's work, where the database wouldn't know to check it.
+claim never uses suppliers.move_listings except [merges.merge]
+claim never uses merges.save_orders except [merges.merge]
+
 fn add_routes(edit router: http.Router<Text>) {
   products.add_routes(edit router)
   helpers.add_routes(edit router)

@@ -1,7 +1,7 @@
 // The owner folds a counter entry into the right product and pack size.
 import error
 import json { Json }
-import server/db { Tx }
+import server/db { Db, Tx }
 import server/http
 import server/verbs { Verbs }
 import ./access { Owner }
@@ -56,6 +56,41 @@ fn preview(_: Owner, edit tx: Tx, id: Int, query: WantedInQuery) -> Preview {
 data Merged is Json { label: Label, listings: List<Listing>, orders: List<Recounted> }
 
 fn merge(owner: Owner, edit tx: Tx, id: Int, wanted: Wanted) -> Merged {
+  // The database checks all of its writes, against the very merge that the owner asked for.
+  claim if succeeds { merge_checks.begin.calls.size == 1 }
+  claim before merge_checks.begin { not Db.write called }
+  claim before merge_checks.begin(_, entry_pack_id, into_pack_id, pieces_each) {
+    into_pack_id == wanted.pack_id
+      and pieces_each == wanted.pieces
+      and any entries.find(_, entry_id) returned some(found) {
+        entry_id == id and found.pack_id == entry_pack_id
+      }
+  }
+
+  // It saves the very counts that `recount` gave, for the size and the pack that she named.
+  claim if succeeds {
+    any packs.get(_, pack_id) returned chosen {
+      any counting.recount(_, pieces_each, packing) returned recounted {
+        pack_id == wanted.pack_id
+          and pieces_each == wanted.pieces
+          and packing == Packing { pieces: chosen.pieces, is_sealed: chosen.is_sealed }
+          and save_orders(_, _, chosen, recounted) returned _
+      }
+    }
+  }
+
+  // The entry's barcode, both of its prices and its listings go to a pack of that size.
+  claim if succeeds {
+    any entries.find(_, entry_id) returned some(found) {
+      any packs.get_or_add(_, _, _, pieces) returned pack {
+        entry_id == id
+          and pieces == wanted.pieces
+          and labels.get_or_add(_, _, pack.id.value, found.barcode, found.price.value) returned _
+          and suppliers.move_listings(_, _, found.pack_id, pack.id.value) returned _
+      }
+    }
+  }
+
   Plan { entry, into, orders } = plan(edit tx, id, wanted)
   merge_checks.begin(edit tx, entry.pack_id, wanted.pack_id, wanted.pieces)
   save_orders(owner, edit tx, into, orders)

@@ -59,6 +59,16 @@ data Scanned is http.Query { barcode: Barcode }
 data Answer is Json { offer: Flat<Offer>, suppliers: List<Source> }
 
 fn scan(_: Worker, edit tx: Tx, scanned: Scanned) -> Answer {
+  // What's sent to the counter never has several printed prices without asking for a choice.
+  claim if succeeds {
+    every a in result.offer.value.choices {
+      every b in result.offer.value.choices {
+        result.offer.value.must_choose
+          or a.found.value.price.value.printed_price == b.found.value.price.value.printed_price
+      }
+    }
+  }
+
   matches = tx.all<Match>("""
     select label.id as label_id, pack.product_id, product.name, product.is_counter_entry,
       label.pack_id, pack.pieces, pack.is_sealed, label.printed_price, label.selling_price
