@@ -24,7 +24,22 @@ import ./suppliers
 claim never uses suppliers.move_listings except [merges.merge]
 claim never uses merges.save_orders except [merges.merge]
 
+// The only routes by which a helper may save anything.
+spec fn is_counter_work(route: Str) -> Bool {
+  route is "POST /entries" | "POST /customers" | "DELETE /customers/:id" | "POST /orders"
+    | "PUT /orders/:id" | "DELETE /orders/:id"
+}
+
 fn add_routes(edit router: http.Router<Text>) {
+  // Only the shop's own people use the book.
+  claim before http.Router.adds(_, route, _) {
+    route.entry is :credential | :staff or route.text == "GET /healthz"
+  }
+
+  claim before http.Router.adds(_, route, _) {
+    if route.writes { route.entry is :staff or is_counter_work(route.text) }
+  }
+
   products.add_routes(edit router)
   helpers.add_routes(edit router)
   packs.add_routes(edit router)
