@@ -3,8 +3,9 @@ import json
 import keys
 import server/access_test { Customer }
 import server/request_search
-import server/scenarios { Reply, TestClient, kill, start }
+import server/scenarios { Reply, TestClient, anonymous, kill, start }
 import server/test_db
+import server/two_worlds
 import ./shop { Entry, owner, with_server }
 import ./prices { Rupees }
 
@@ -223,7 +224,7 @@ test "the server agrees with a book that's kept in pieces" (steps: Steps) {
 }
 
 // ## Every route
-// These two find each route by themselves, including any that's added later.
+// These find each route by themselves, including any that's added later.
 
 fn set_up_shop(name: Str) -> Customer {
   (helper, product) = (shop.add_helper(name), shop.add_product(name))
@@ -267,6 +268,7 @@ fn set_up_shop(name: Str) -> Customer {
       ([helper], "select * from supplier"),
       ([helper], "select id, name, token_hash::text from helper"),
     ],
+    never_sees: [([owner(), helper], "select encode(token_hash, 'hex') from helper")],
   }
 }
 
@@ -275,15 +277,37 @@ test "a stranger can do nothing, and a helper only the counter's work" {
   access_test.run(with_server, set_up_shop, [:shared("/*")], read_rows: test_db.rows)
 }
 
-// The test above can't repeat these, since each only works once.
+// Not even a refusal may say whether a barcode, a customer or an id is in the book.
+test "neither a stranger nor a helper who has left can tell what's in the book" {
+  set_time_limit(5m)
+  two_worlds.run(with_server, worlds => {
+    former = shop.add_helper("Raju")
+    expect former.get("/entries").status() == 200
+    expect owner().delete("/helpers/1/token").status() == 204
+
+    outsiders = [anonymous(), shop.with_token("thief", "a guess"), former]
+    _ = worlds.secretly(owner: owner(), outsiders: outsiders, () => {
+      entry = shop.add_entry("890", 24, 22)
+      _ = shop.add_listing(shop.add_supplier("Mehta"), entry.pack_id, 10, 200)
+      order = shop.order_body(shop.add_customer("Mrs Shah"), entry.pack_id, 2)
+      owner().post("/orders", order)
+    })
+
+    worlds.also_get(["/scan?barcode=890"])
+  })
+}
+
+// The access test can't repeat these, since each only works once.
 test "a helper can't merge, or add or delete a pack" {
   with_server(() => {
     (raju, entry) = (shop.add_helper("Raju"), shop.add_entry("890", 24))
     product = shop.add_product("Shampoo")
     strip = shop.add_pack(product, 12)
+    before = shop.whole_book()
     expect raju.post("/entries/{entry.id}/merge", shop.merge_body(strip, 12)).status() == 403
     expect raju.post("/products/{product}/packs", `{"pieces":1,"is_sealed":true}`).status() == 403
     expect raju.delete("/packs/{strip}").status() == 403
+    expect shop.whole_book() == before
   })
 }
 
