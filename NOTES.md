@@ -10,13 +10,15 @@
   listings and orders one by one.
 
 ## Rules that must always hold
-1. After a merge, every customer's regular order is for exactly as many pieces as before.
+1. After a merge, every customer's regular order is for exactly as many pieces as before, and comes
+   as often.
 2. No regular order ever needs a fraction of a sealed pack. A merge that would need one is refused,
    and changes nothing.
 3. A barcode with several printed prices always offers a choice, and a merge never drops one.
 4. No selling price exceeds its pack's printed price.
 5. After a merge, every supplier still offers the same pieces for the same money.
 6. Only the shop's own people use the book, and only the owner merges or changes a price that's in it.
+   That includes the price of an entry that's waiting.
 
 ## Other rules
 - A counter entry is a product with one sealed pack of one piece, and one label. Until it's merged,
@@ -25,7 +27,8 @@
 - Only a counter entry can be merged, and not into another entry. For something really new, the owner
   adds the product and its pack first. After a merge, the entry and its pack are gone.
 - A pack that a merge adds is sealed.
-- If the pack already has the entry's barcode at that printed price, its own selling price stands.
+- A merge keeps the entry's selling price. But if the pack already has the entry's barcode at that
+  printed price, its own selling price stands.
 - A merge never combines orders or listings, so each order has to make whole sealed packs by itself.
 - A barcode with several labels offers a choice even if their prices are the same.
 - A label with no selling price sells at its printed price.
