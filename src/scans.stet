@@ -59,6 +59,11 @@ data Scanned is http.Query { barcode: Barcode }
 data Answer is Json { offer: Flat<Offer>, suppliers: List<Source> }
 
 fn scan(_: Worker, edit tx: Tx, scanned: Scanned) -> Answer {
+  // No label that was found is left out of the answer.
+  claim if succeeds {
+    any Tx.all<Match>(_, _) returned matched { result.offer.value == offer(matched) }
+  }
+
   // What's sent to the counter never has several printed prices without asking for a choice.
   claim if succeeds {
     every a in result.offer.value.choices {
