@@ -31,6 +31,17 @@ test "two printed prices are a choice, even if they sell for the same" {
   })
 }
 
+test "a short barcode's prices are a choice, though one scanner sends it with zeros in front" {
+  with_server(() => {
+    sachet = add_pack(add_product("Shampoo"), 1)
+    _ = (add_label(sachet, "96385074", 2, 2), add_label(sachet, "00000096385074", 3, 3))
+    for barcode in ["96385074", "00000096385074"] {
+      scanned = owner().get("/scan?barcode={barcode}")
+      expect scanned.json_at("must_choose") == "true" and scanned.int_at("choices.size") == 2
+    }
+  })
+}
+
 test "a barcode that two products share is a choice, even at one price" {
   with_server(() => {
     for name in ["Soap", "Biscuits"] {
