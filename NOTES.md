@@ -38,8 +38,8 @@
 - A pack can't be sealed while an order has loose pieces of it.
 - Nothing can be deleted while an order or a listing names it, or names one of its packs. Otherwise a
   product takes its packs with it, and a pack its labels.
-- A barcode has 1 to 64 printable ASCII characters, and spaces around it are ignored. One of 12 digits,
-  or of 14 that begin with 0, is the same as its 13-digit form. Check digits aren't tested, so the shop
-  can make up codes for loose goods.
+- A barcode has 1 to 64 printable ASCII characters, and spaces around it are ignored. Those of 8, 12, 13
+  or 14 digits are the same if they differ only by zeros in front, and are shown in the shortest of 8,
+  13 and 14 digits that fits. Check digits aren't tested, so the shop can make up codes for loose goods.
 - A name has up to 100 characters, and needn't be unique. A pack's size, or a count that's sent, is at
   most 1,000,000. An amount is at most one crore rupees, in whole paise, and a printed price isn't 0.

@@ -12,15 +12,15 @@ pub Barcode is FromText {
   fn read(text: Str) -> Barcode? {
     code = text.trim()
     if not (1 <= code.size <= 64 and code.bytes.all(byte => byte is ' '..='~')) { return none }
-    Barcode { code: as_thirteen_digits(code) }
+    Barcode { code: in_usual_width(code) }
   }
 }
 
-// Scanners send one retail barcode as 12, 13 or 14 digits, with more or fewer zeros in front. If
-// those were kept apart, a scan could miss one of the barcode's prices.
-fn as_thirteen_digits(code: Str) -> Text {
-  if not code.bytes.all(byte => byte.is_digit()) { return code }
-  if code.size == 12 { return "0{code}" }
-  if code.size == 14 { return code.trim_prefix("0") }
-  code
+// Scanners send one retail barcode as 8, 12, 13 or 14 digits, with more or fewer zeros in front. If
+// those were kept apart, a scan could miss one of the barcode's prices. So it's kept in the
+// shortest of 8, 13 and 14 digits that holds it.
+fn in_usual_width(code: Str) -> Text {
+  if not (12 <= code.size <= 14 and code.bytes.all(byte => byte.is_digit())) { return code }
+  widest = code.pad_start(14, '0')
+  widest.strip_prefix("000000") else widest.trim_prefix("0")
 }

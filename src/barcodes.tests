@@ -7,6 +7,9 @@ test kept_as {
   "036000291452"       => "0036000291452"
   "00036000291452"     => "0036000291452"
   "18901030865234"     => "18901030865234"
+  "96385074"           => "96385074"
+  "00000096385074"     => "96385074"
+  "0096385074"         => "0096385074"
   "LOOSE/EGG 12"       => "LOOSE/EGG 12"
   " "                  => none
   "89\t01"             => none

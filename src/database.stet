@@ -111,5 +111,23 @@ pub Migrations is db.Schema {
     merge_checks.packs,
     merge_checks.listings,
     merge_checks.labels,
+    // No scan would find an 8-digit barcode that was kept with zeros in front. Where a pack has one
+    // printed price under both spellings, the older label stands, as it does in a merge.
+    db.step(
+      "unpad_short_barcodes",
+      """
+        alter table label add constraint short_barcode_is_unpadded
+          check (barcode !~ '^00000[0-9]\{8}$') not valid;
+        delete from label using label older
+          where older.pack_id = label.pack_id and older.printed_price = label.printed_price
+            and older.id < label.id and right(older.barcode, 8) = right(label.barcode, 8)
+            and older.barcode ~ '^(00000)?[0-9]\{8}$' and label.barcode ~ '^(00000)?[0-9]\{8}$';
+        update label set barcode = right(barcode, 8) where barcode ~ '^00000[0-9]\{8}$'
+        """,
+    ),
+    db.step(
+      "validate_short_barcodes",
+      "alter table label validate constraint short_barcode_is_unpadded",
+    ),
   ]
 }
