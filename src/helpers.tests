@@ -1,5 +1,6 @@
 import keys
-import server/scenarios
+import tasks
+import server/scenarios { wait }
 import ./shop { owner, with_server }
 
 with scenarios, Keys, keys.KeyChecks = shop.secrets()
@@ -24,5 +25,24 @@ test "a token stops working when it's replaced or revoked" {
 
     expect owner().delete("/helpers/1/token").status() == 204
     expect second.get("/helpers").status() == 401
+  })
+}
+
+test "a helper can't finish changing an order once their token has been revoked" {
+  with_server(() => {
+    (shah, bar) = (shop.add_customer("Mrs Shah"), shop.add_pack(shop.add_product("Soap"), 1))
+    order = shop.add_order(shah, bar, 2)
+    raju = shop.add_helper("Raju").with_slow_body(1s)
+    statuses = tasks.map_index(2, i => {
+      if i == 0 {
+        return raju.put("/orders/{order}", shop.order_body(shah, bar, 999)).status()
+      }
+
+      wait(500ms)
+      owner().delete("/helpers/1/token").status()
+    })
+
+    expect statuses == [401, 204]
+    expect owner().get("/orders").int_at("items.0.packs") == 2
   })
 }
