@@ -46,3 +46,34 @@ test "a helper can't finish changing an order once their token has been revoked"
     expect owner().get("/orders").int_at("items.0.packs") == 2
   })
 }
+
+// Each of a helper's writes, as a method, a path and a body. Even a DELETE can be sent a slow body.
+fn counter_work() -> List<(Text, Text, Text)> {
+  [
+    ("POST", "/entries", shop.entry_body("890", 24)),
+    ("POST", "/customers", `{"name":"A friend"}`),
+    ("DELETE", "/customers/2", `{}`),
+    ("POST", "/orders", shop.order_body(1, 1, 999)),
+    ("PUT", "/orders/1", shop.order_body(1, 1, 999)),
+    ("DELETE", "/orders/1", `{}`),
+  ]
+}
+
+test "once a token has been revoked or replaced, nothing more is saved with it" {
+  (method, path, body) = each(counter_work())
+  (ending, ended) = each(("DELETE", 204), ("POST", 201))
+  with_server(() => {
+    raju = shop.add_helper("Raju").with_slow_body(1s)
+    (shah, _) = (shop.add_customer("Mrs Shah"), shop.add_customer("Mr Rao"))
+    _ = shop.add_order(shah, shop.add_pack(shop.add_product("Soap"), 1), 2)
+    before = shop.whole_book()
+    statuses = tasks.map_index(2, i => {
+      if i == 0 { return raju.call(method, path, body).status() }
+      wait(250ms)
+      owner().call(ending, "/helpers/1/token", "").status()
+    })
+
+    expect statuses == [401, ended]
+    expect shop.whole_book() == before
+  })
+}

@@ -111,6 +111,7 @@ pub fn whole_book() -> List<List<List<Text?>>> {
     test_db.rows("select * from pack order by id"),
     test_db.rows("select * from label order by id"),
     test_db.rows("select * from listing order by id"),
+    test_db.rows("select * from customer order by id"),
     test_db.rows("select * from regular_order order by id"),
   ]
 }
