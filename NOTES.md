@@ -18,7 +18,8 @@
 4. No selling price exceeds its pack's printed price.
 5. After a merge, every supplier still offers the same pieces for the same money.
 6. Only the shop's own people use the book, and only the owner merges or changes a price that's in it.
-   That includes the price of an entry that's waiting.
+   That includes the price of an entry that's waiting. Once a helper's token has been revoked or
+   replaced, nothing more is saved with it, even by a request that had begun.
 
 ## Other rules
 - A counter entry is a product with one sealed pack of one piece, and one label. Until it's merged,

@@ -22,9 +22,9 @@ type Misuse =
   | add_real_label
 
 // Product 1 and pack 1 are real, and product 2 and pack 2 are an entry's.
-fn misuse(worker: Worker, edit tx: Tx, name: Str) {
-  (entries, entry_packs) = (entries_to_add(worker), entry_packs_to_add(worker))
-  entry_labels = entry_labels_to_add(worker)
+fn misuse(writer: Writer, edit tx: Tx, name: Str) {
+  (entries, entry_packs) = (entries_to_add(writer), entry_packs_to_add(writer))
+  entry_labels = entry_labels_to_add(writer)
   match Misuse.from_name(name) else panic("the test names a misuse") {
     :rename => tx.must_change("update {entries} set name = 'mine' where id = 2")
     :delete_entry => tx.must_change("delete from {entries} where id = 2")
@@ -56,7 +56,7 @@ fn main() {
       "127.0.0.1",
       8090,
       http.Config {},
-      request => auth.by_hash(request.bearer(), _ => :found("1", Int(Role.helper))),
+      request => auth.by_hash_with_id(request.bearer(), find_helper, person => person.account_id()),
       http.json_errors,
       router => router.change("POST /:name", misuse),
     )
@@ -66,6 +66,8 @@ fn main() {
 // It's one statement, since an entry can't be saved without its pack and its label.
 const book: Sql = """
   with
+    helpers as (
+      insert into helper (name, token_hash) values ('Raju', sha256(repeat('a', 43)::bytea))),
     products as (
       insert into product (name, is_counter_entry) values ('Shampoo', false), ('new thing', true)),
     packs as (insert into pack (product_id, pieces, is_sealed) values (1, 12, true), (2, 1, true))

@@ -8,13 +8,13 @@ import server/http { Created }
 import server/row
 import server/row_ids { Id }
 import server/verbs { Verbs }
-import ./access { Products, Worker }
+import ./access { Person, Products, Worker, Writer }
 import ./barcodes { Barcode }
 import ./fields { Name, Paging }
 import ./labels
 import ./prices { Amount, Price, PrintedPrice }
 
-pub fn add_routes(edit router: http.Router<Text>) {
+pub fn add_routes(edit router: http.Router<Person>) {
   router.read("GET /entries", list_entries)
   router.change("POST /entries", add_entry)
 }
@@ -57,20 +57,20 @@ data NewEntry is Json {
 }
 
 // The barcode may be in the book already, as when the pack in hand bears a new price.
-fn add_entry(worker: Worker, edit tx: Tx, new: NewEntry) -> Created<Entry> {
+fn add_entry(writer: Writer, edit tx: Tx, new: NewEntry) -> Created<Entry> {
   price = labels.checked_price(new.printed_price, new.selling_price)
   id = row.required(tx.execute_one<Int>("""
-    insert into {access.entries_to_add(worker)} (name, is_counter_entry, helper_id)
-    values ({new.name}, true, {access.helper_id(worker)}) returning id
+    insert into {access.entries_to_add(writer)} (name, is_counter_entry, helper_id)
+    values ({new.name}, true, {writer.helper_id}) returning id
     """))
 
   pack_id = row.required(tx.execute_one<Int>("""
-    insert into {access.entry_packs_to_add(worker)} (product_id, pieces, is_sealed)
+    insert into {access.entry_packs_to_add(writer)} (product_id, pieces, is_sealed)
     values ({id}, 1, true) returning id
     """))
 
   tx.execute("""
-    insert into {access.entry_labels_to_add(worker)} (pack_id, barcode, printed_price, selling_price)
+    insert into {access.entry_labels_to_add(writer)} (pack_id, barcode, printed_price, selling_price)
     values ({pack_id}, {new.barcode}, {price.printed_price}, {price.selling_price})
     """)
 

@@ -77,3 +77,20 @@ test "once a token has been revoked or replaced, nothing more is saved with it" 
     expect shop.whole_book() == before
   })
 }
+
+test "a write that races a revocation is saved before that's answered, or never" {
+  with_server(() => {
+    (shah, bar) = (shop.add_customer("Mrs Shah"), shop.add_pack(shop.add_product("Soap"), 1))
+    raju = shop.add_helper("Raju")
+    outcomes = simulate(only: [], () => tasks.map_index(2, i => {
+      if i == 0 {
+        return raju.post("/orders", shop.order_body(shah, bar, 2)).status()
+      }
+
+      expect owner().delete("/helpers/1/token").status() == 204
+      owner().get("/orders").int_at("items.size")
+    }))
+
+    expect outcomes == [201, 1] or outcomes == [401, 0]
+  })
+}

@@ -9,12 +9,12 @@ import server/http { Created }
 import server/row
 import server/row_ids { Id }
 import server/verbs { Verbs }
-import ./access { Labels, Owner }
+import ./access { Labels, Owner, Person }
 import ./barcodes { Barcode }
 import ./packs
 import ./prices { Amount, Price, PrintedPrice }
 
-pub fn add_routes(edit router: http.Router<Text>) {
+pub fn add_routes(edit router: http.Router<Person>) {
   router.change("POST /packs/:pack_id/labels", add_label)
   router.change("PUT /labels/:id", correct_label)
   router.change("DELETE /labels/:id", delete_label)

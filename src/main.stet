@@ -8,7 +8,7 @@ import system
 import server/config
 import server/db { Db }
 import server/http
-import ./access { Role }
+import ./access { Person, Role }
 import ./database
 import ./entries
 import ./helpers
@@ -30,7 +30,7 @@ spec fn is_counter_work(route: Str) -> Bool {
     | "PUT /orders/:id" | "DELETE /orders/:id"
 }
 
-fn add_routes(edit router: http.Router<Text>) {
+fn add_routes(edit router: http.Router<Person>) {
   // Only the shop's own people use the book.
   claim before http.Router.adds(_, route, _) {
     route.entry is :credential | :staff or route.text == "GET /healthz"

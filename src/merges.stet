@@ -4,7 +4,7 @@ import json { Json }
 import server/db { Db, Tx }
 import server/http
 import server/verbs { Verbs }
-import ./access { Owner }
+import ./access { Owner, Person }
 import ./counting { EntryOrder, PackSize, Packing, Recounted }
 import ./entries { Entry }
 import ./labels { Label }
@@ -12,7 +12,7 @@ import ./merge_checks
 import ./packs { Pack }
 import ./suppliers { Listing }
 
-pub fn add_routes(edit router: http.Router<Text>) {
+pub fn add_routes(edit router: http.Router<Person>) {
   router.query("GET /entries/:id/merge", preview)
   router.change("POST /entries/:id/merge", merge)
 }
@@ -107,7 +107,7 @@ fn merge(owner: Owner, edit tx: Tx, id: Int, wanted: Wanted) -> Merged {
 }
 
 fn save_orders(owner: Owner, edit tx: Tx, into: Pack, orders: [Recounted]) {
-  rows = access.orders_to_edit(http.caller_of_staff(owner))
+  rows = access.orders_to_recount(owner)
 
   // A statement for each order is slow, and so is a search of one long list for each.
   for batch in orders.chunks(200) {

@@ -7,12 +7,12 @@ import server/http { Created }
 import server/row
 import server/row_ids { Id }
 import server/verbs { Verbs }
-import ./access { Customers, Worker }
+import ./access { Customers, Person, Worker, Writer }
 import ./counting { Count }
 import ./fields { Name, Paging }
 import ./packs
 
-pub fn add_routes(edit router: http.Router<Text>) {
+pub fn add_routes(edit router: http.Router<Person>) {
   router.read("GET /customers", list_customers)
   router.change("POST /customers", add_customer)
   router.change("DELETE /customers/:id", delete_customer)
@@ -27,19 +27,19 @@ pub fn add_routes(edit router: http.Router<Text>) {
 data Customer is Json, Row { id: Id<Customers>, name: Text }
 data NewCustomer is Json { name: Name }
 
-fn list_customers(worker: Worker, paging: Paging) -> Page<Customer> {
-  db.page<Customer>(access.customers(worker), "id", paging.page())
+fn list_customers(_: Worker, paging: Paging) -> Page<Customer> {
+  db.page<Customer>(access.customers(), "id", paging.page())
 }
 
-fn add_customer(worker: Worker, edit tx: Tx, new: NewCustomer) -> Created<Customer> {
+fn add_customer(writer: Writer, edit tx: Tx, new: NewCustomer) -> Created<Customer> {
   added = tx.execute_one<Customer>(
-    "insert into {access.customers(worker)} (name) values ({new.name}) returning *"
+    "insert into {access.customers_to_edit(writer)} (name) values ({new.name}) returning *"
   )
   Created(row.required(added))
 }
 
-fn delete_customer(worker: Worker, edit tx: Tx, id: Int) {
-  tx.must_change("delete from {access.customers(worker)} where id = {id}")
+fn delete_customer(writer: Writer, edit tx: Tx, id: Int) {
+  tx.must_change("delete from {access.customers_to_edit(writer)} where id = {id}")
 }
 
 // ## Regular orders
@@ -83,9 +83,9 @@ data NewOrder is Json {
   every_days: Days,
 }
 
-fn NewOrder.validate(self, edit tx: Tx, worker: Worker) {
+fn NewOrder.validate(self, edit tx: Tx) {
   error.check(@packs + @loose_pieces > 0, "an order needs a pack or a loose piece")
-  _ = tx.find<Customer>(access.customers(worker), @customer_id)
+  _ = tx.find<Customer>(access.customers(), @customer_id)
     else fail error.not_found("there's no such customer")
 
   pack = packs.get(edit tx, @pack_id)
@@ -94,10 +94,10 @@ fn NewOrder.validate(self, edit tx: Tx, worker: Worker) {
   }
 }
 
-fn add_order(worker: Worker, edit tx: Tx, new: NewOrder) -> Created<Order> {
-  new.validate(edit tx, worker)
+fn add_order(writer: Writer, edit tx: Tx, new: NewOrder) -> Created<Order> {
+  new.validate(edit tx)
   id = row.required(tx.execute_one<Int>("""
-    insert into {access.orders_to_edit(worker)} (customer_id, pack_id, packs, loose_pieces, every_days)
+    insert into {access.orders_to_edit(writer)} (customer_id, pack_id, packs, loose_pieces, every_days)
     values ({new.customer_id}, {new.pack_id}, {new.packs}, {new.loose_pieces}, {new.every_days})
     returning id
     """))
@@ -105,10 +105,10 @@ fn add_order(worker: Worker, edit tx: Tx, new: NewOrder) -> Created<Order> {
   Created(row.required(tx.find<Order>(orders(), id)))
 }
 
-fn replace_order(worker: Worker, edit tx: Tx, id: Int, new: NewOrder) -> Order {
-  new.validate(edit tx, worker)
+fn replace_order(writer: Writer, edit tx: Tx, id: Int, new: NewOrder) -> Order {
+  new.validate(edit tx)
   tx.must_change("""
-    update {access.orders_to_edit(worker)}
+    update {access.orders_to_edit(writer)}
     set customer_id = {new.customer_id}, pack_id = {new.pack_id}, packs = {new.packs},
       loose_pieces = {new.loose_pieces}, every_days = {new.every_days}
     where id = {id}
@@ -117,6 +117,6 @@ fn replace_order(worker: Worker, edit tx: Tx, id: Int, new: NewOrder) -> Order {
   row.required(tx.find<Order>(orders(), id))
 }
 
-fn delete_order(worker: Worker, edit tx: Tx, id: Int) {
-  tx.must_change("delete from {access.orders_to_edit(worker)} where id = {id}")
+fn delete_order(writer: Writer, edit tx: Tx, id: Int) {
+  tx.must_change("delete from {access.orders_to_edit(writer)} where id = {id}")
 }

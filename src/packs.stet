@@ -7,10 +7,10 @@ import server/http { Created }
 import server/row
 import server/row_ids { Id }
 import server/verbs { Verbs }
-import ./access { Owner, Packs }
+import ./access { Owner, Packs, Person }
 import ./counting { PackSize }
 
-pub fn add_routes(edit router: http.Router<Text>) {
+pub fn add_routes(edit router: http.Router<Person>) {
   router.change("POST /products/:product_id/packs", add_pack)
   router.change("PUT /packs/:id", set_sealing)
   router.change("DELETE /packs/:id", delete_pack)

@@ -8,12 +8,12 @@ import server/http { Created }
 import server/row
 import server/row_ids { Id }
 import server/verbs { Verbs }
-import ./access { Owner, Products, Worker }
+import ./access { Owner, Person, Products, Worker }
 import ./fields { Name, Paging }
 import ./labels { Label }
 import ./packs { Pack }
 
-pub fn add_routes(edit router: http.Router<Text>) {
+pub fn add_routes(edit router: http.Router<Person>) {
   router.read("GET /products", list_products)
   router.query("GET /products/:id", show_product)
   router.change("POST /products", add_product)

@@ -6,13 +6,13 @@ import sql { Row }
 import server/db { Tx }
 import server/http
 import server/verbs { Verbs }
-import ./access { Worker }
+import ./access { Person, Worker }
 import ./barcodes { Barcode }
 import ./counting { PackSize }
 import ./prices { Price, Rupees }
 import ./suppliers { Source }
 
-pub fn add_routes(edit router: http.Router<Text>) { router.query("GET /scan", scan) }
+pub fn add_routes(edit router: http.Router<Person>) { router.query("GET /scan", scan) }
 
 // A label that has the barcode, with its pack and product.
 data Match is Json, Row {

@@ -7,13 +7,13 @@ import server/http { Created }
 import server/row
 import server/row_ids { Id }
 import server/verbs { Verbs }
-import ./access { Owner, Suppliers, Worker }
+import ./access { Owner, Person, Suppliers, Worker }
 import ./counting { Count }
 import ./fields { Name, Paging }
 import ./packs
 import ./prices { Amount }
 
-pub fn add_routes(edit router: http.Router<Text>) {
+pub fn add_routes(edit router: http.Router<Person>) {
   router.read("GET /suppliers", list_suppliers)
   router.change("POST /suppliers", add_supplier)
   router.change("DELETE /suppliers/:id", delete_supplier)
