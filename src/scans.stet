@@ -26,12 +26,23 @@ data Match is Json, Row {
   price: Flat<Price>,
 }
 
-data Choice is Json { found: Flat<Match>, loose_piece_price: Rupees? }
+type Choice is Json { found: Flat<Match>, loose_piece_price: Rupees? }
+  claim (@loose_piece_price is none) == @found.value.is_sealed
+
+  // A whole pack's pieces never cost more than is printed on it.
+  claim if @loose_piece_price is some(each) {
+    each * @found.value.pieces <= @found.value.price.value.printed_price
+  }
+
+  // The customer keeps any discount, and the shop loses less than a paisa on each piece.
+  claim if @loose_piece_price is some(each) {
+    each * @found.value.pieces
+      <= @found.value.price.value.selling_price
+      < (each + 0.01) * @found.value.pieces
+  }
 
 fn Match.choice(self) -> Choice {
   claim result.found.value == self
-  claim (result.loose_piece_price is none) == @is_sealed
-  claim if result.loose_piece_price is some(each) { each * @pieces <= @price.value.printed_price }
 
   loose_piece_price = if @is_sealed { none } else { some(@price.value.per_piece(@pieces)) }
   Choice { found: Flat(copy self), loose_piece_price }
