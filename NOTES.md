@@ -5,9 +5,23 @@
   strip of twelve, and she folds it into the single sachet. Regular orders are recounted in sachets.
   But the barcode, its prices and the supplier listings go to the product's pack of twelve, which is
   added if it's missing. Otherwise a scan would offer one sachet at the price of a strip.
+  Likewise, folding a single sachet into a sealed strip adds a pack of one, and a supplier's lot of 100
+  stays in singles, instead of refusing the merge.
 - **May helpers see what suppliers charge?** A scan returns suppliers, so they see each cost too.
 - **Should a merge be undoable?** It isn't. She can preview it first, and afterward correct labels,
   listings and orders one by one.
+- **Should a helper's price for a known barcode wait for the owner?** It's offered at once, as a choice
+  that's marked `is_counter_entry`, even if it sells at 0 or claims a higher printed price. A merge
+  then keeps it, unless the pack has that label already, and the preview shows no prices.
+- **Should helpers be able to change or delete any regular order?** They can, and the book doesn't
+  keep what it was.
+- **May a loose piece cost more than the same piece in a pack of one?** From a strip of twelve at 30
+  rupees it's 2.50, even if the single sachet's label says 2. It could be capped at that.
+- **Do any of the shop's scanners add a prefix such as `]E0`, or expand a short UPC-E code to 12
+  digits?** Those count as other barcodes, so scanners that differ in this would each see only their own
+  prices. Set them all alike. The book can't tell a UPC-E code from another of 8 digits.
+- **Will anyone edit the book directly in SQL?** A merge that's made there isn't checked for keeping
+  its pieces. The database could instead be closed to all but the service.
 
 ## Rules that must always hold
 1. After a merge, every customer's regular order is for exactly as many pieces as before, and comes
