@@ -113,12 +113,33 @@ test "a merge that needs a fraction of a sealed pack is refused, and changes not
     refused = shop.merge(entry, strip, 1)
     expect refused.status() == 409 and refused.text_at("code") == "fraction_of_sealed_pack"
     expect refused.contains("order 2 is for 30 pieces")
-    expect owner().get("/entries/{entry.id}/merge?pack_id={strip}&pieces=1").body == refused.body
+    expect shop.preview(entry, strip, 1).body == refused.body
     expect whole_book() == before
 
     expect owner().put("/packs/{strip}", `{"is_sealed":false}`).status() == 200
     expect shop.merge(entry, strip, 1).status() == 200
     expect counts(0) == [strip, 2, 0, 24] and counts(1) == [strip, 2, 6, 30]
+  })
+}
+
+test "a merge that would leave an order of over a million packs is refused, and changes nothing" {
+  with_server(() => {
+    (single, entry) = (add_pack(add_product("Shampoo"), 1), add_entry("333", 48))
+    shah = shop.add_customer("Mrs Shah")
+    order = add_order(shah, entry.pack_id, 2_000)
+    before = whole_book()
+
+    shown = shop.preview(entry, single, 1_000)
+    refused = shop.merge(entry, single, 1_000)
+    expect refused.status() == 409 and refused.text_at("code") == "too_many_packs"
+    expect refused.contains("order 1 would come to 2000000 packs")
+    expect shown.status() == 409 and shown.body == refused.body
+    expect whole_book() == before
+
+    expect shop.merge(entry, single, 500).status() == 200
+    expect counts(0) == [single, 1_000_000, 0, 1_000_000]
+    fortnightly = shop.order_body(shah, single, 1_000_000, every_days: 14)
+    expect owner().put("/orders/{order}", fortnightly).status() == 200
   })
 }
 
@@ -128,7 +149,7 @@ test "a preview shows the orders as the merge will leave them, and changes nothi
     _ = add_order(shop.add_customer("The hostel"), entry.pack_id, 8)
     before = whole_book()
 
-    shown = owner().get("/entries/{entry.id}/merge?pack_id={box}&pieces=12").json_at("orders")
+    shown = shop.preview(entry, box, 12).json_at("orders")
     expect shown == `[{"id":1,"packs":2,"loose_pieces":0,"pieces":96}]` and whole_book() == before
     expect shop.merge(entry, box, 12).json_at("orders") == shown
   })

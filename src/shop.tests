@@ -105,6 +105,10 @@ pub fn merge(entry: Entry, pack_id: Int, pieces: Int) -> Reply {
   owner().post("/entries/{entry.id}/merge", merge_body(pack_id, pieces))
 }
 
+pub fn preview(entry: Entry, pack_id: Int, pieces: Int) -> Reply {
+  owner().get("/entries/{entry.id}/merge?pack_id={pack_id}&pieces={pieces}")
+}
+
 pub fn whole_book() -> List<List<List<Text?>>> {
   [
     test_db.rows("select * from product order by id"),
