@@ -14,8 +14,9 @@ pub data Packing { pieces: PackSize, is_sealed: Bool }
 pub data EntryOrder { id: Int, count: Count }
 pub EntryOrder is Row
 
-// The same order, counted in a real pack. `pieces` is its total.
-pub data Recounted { id: Int, packs: Int, loose_pieces: Int, pieces: Int }
+// The same order, counted in a real pack. `pieces` is its total. A merge saves only these, and
+// their counts have the type that an order is sent with, so the book will take each one back.
+pub data Recounted { id: Int, packs: Count, loose_pieces: Count, pieces: Int }
 pub Recounted is Json
 
 // This order's pieces would need a fraction of a sealed pack.

@@ -1,6 +1,7 @@
 import keys
 import tasks
 import server/scenarios
+import ./counting { Count }
 import ./shop {
   add_entry, add_label, add_order, add_pack, add_product, owner, whole_book, with_server,
 }
@@ -140,6 +141,28 @@ test "a merge that would leave an order of over a million packs is refused, and 
     expect counts(0) == [single, 1_000_000, 0, 1_000_000]
     fortnightly = shop.order_body(shah, single, 1_000_000, every_days: 14)
     expect owner().put("/orders/{order}", fortnightly).status() == 200
+  })
+}
+
+type OrderSize = Count where it >= 1
+
+test "after any merge, an order can be sent back as it is" (
+  count: OrderSize,
+  pieces_each: PackSize,
+  size: PackSize,
+  is_sealed: Bool,
+) {
+  set_time_limit(5m)
+  with_server(() => {
+    (pack, entry) = (add_pack(add_product("Shampoo"), size, is_sealed), add_entry("890", 24))
+    shah = shop.add_customer("Mrs Shah")
+    order = add_order(shah, entry.pack_id, count)
+    expect shop.merge(entry, pack, pieces_each).status() is 200 | 409
+
+    saved = owner().get("/orders").json_at("items.0")
+    [pack_id, packs, loose_pieces, _] = counts(0) else panic("an order has four counts")
+    sent_back = owner().put("/orders/{order}", shop.order_body(shah, pack_id, packs, loose_pieces))
+    expect sent_back.body == saved
   })
 }
 
