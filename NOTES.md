@@ -34,6 +34,7 @@
 6. Only the shop's own people use the book, and only the owner merges or changes a price that's in it.
    That includes the price of an entry that's waiting. Once a helper's token has been revoked or
    replaced, nothing more is saved with it, even by a request that had begun.
+7. No merge leaves an order that the book would refuse if it were sent back unchanged.
 
 ## Other rules
 - A counter entry is a product with one sealed pack of one piece, and one label. Until it's merged,
@@ -45,6 +46,11 @@
 - A merge keeps the entry's selling price. But if the pack already has the entry's barcode at that
   printed price, its own selling price stands.
 - A merge never combines orders or listings, so each order has to make whole sealed packs by itself.
+- A merge is refused with `too_many_packs`, and changes nothing, if any of the entry's orders would
+  come to more than 1,000,000 whole packs. Exactly 1,000,000 is allowed, even with loose pieces. The
+  message names one such order. If any order needs a fraction of a sealed pack, that's the refusal.
+- A larger order that an earlier merge saved stays as it is, and holds up no merge. It can be read,
+  deleted, or reduced to 1,000,000 packs or fewer.
 - A barcode with several labels offers a choice even if their prices are the same.
 - A label with no selling price sells at its printed price.
 - A pack that may be opened has a `loose_piece_price` in a scan: its selling price divided by its

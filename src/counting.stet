@@ -22,15 +22,27 @@ pub Recounted is Json
 // This order's pieces would need a fraction of a sealed pack.
 pub data Fraction { order_id: Int, pieces: Int }
 
+// This order would come to more whole packs than an order can have.
+pub data TooManyPacks { order_id: Int, packs: Int }
+
 spec fn needs_fraction(order: EntryOrder, pieces_each: Int, into: Packing) -> Bool {
   into.is_sealed and (order.count * pieces_each) % into.pieces != 0
+}
+
+spec fn needs_too_many(order: EntryOrder, pieces_each: Int, into: Packing) -> Bool {
+  order.count * pieces_each >= 1_000_001 * into.pieces
 }
 
 // Recounts an entry's orders in another pack, now that each of the entry is known to hold
 // `pieces_each` pieces. It fails unless all of them can be.
 pub fn recount(orders: [EntryOrder], pieces_each: PackSize, into: Packing) -> List<Recounted> {
   claim never panics
-  claim fails == any order in orders { needs_fraction(order, pieces_each, into) }
+  claim fails == any order in orders {
+    needs_fraction(order, pieces_each, into) or needs_too_many(order, pieces_each, into)
+  }
+
+  // A fraction is the reason that's given, whichever order comes first.
+  claim (fails Fraction) == any order in orders { needs_fraction(order, pieces_each, into) }
 
   // Every customer gets exactly the pieces that they did before.
   claim if succeeds {
@@ -50,11 +62,16 @@ pub fn recount(orders: [EntryOrder], pieces_each: PackSize, into: Packing) -> Li
     }
   }
 
+  for order in orders {
+    pieces = order.count * pieces_each
+    if into.is_sealed and pieces % into.pieces > 0 { fail Fraction { order_id: order.id, pieces } }
+  }
+
   var recounted = List<Recounted>()
   for order in orders {
     pieces = order.count * pieces_each
-    (packs, loose_pieces) = (pieces / into.pieces, pieces % into.pieces)
-    if into.is_sealed and loose_pieces > 0 { fail Fraction { order_id: order.id, pieces } }
+    (whole, loose_pieces) = (pieces / into.pieces, pieces % into.pieces)
+    packs = Count.of(whole) else fail TooManyPacks { order_id: order.id, packs: whole }
     recounted.push(Recounted { id: order.id, packs, loose_pieces, pieces })
   }
 

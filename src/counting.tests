@@ -11,14 +11,19 @@ fn recount_one(
 }
 
 test recount_one {
-  2, 12, 12, true               => (2, 0)
-  2, 12, 1, true                => (24, 0)
-  24, 1, 12, true               => (2, 0)
-  3, 8, 12, true                => (2, 0)
-  30, 1, 12, true               => none
-  30, 1, 12, false              => (2, 6)
-  5, 1, 12, false               => (0, 5)
-  1_000_000, 1_000_000, 1, true => (1_000_000_000_000, 0)
+  2, 12, 12, true                       => (2, 0)
+  2, 12, 1, true                        => (24, 0)
+  24, 1, 12, true                       => (2, 0)
+  3, 8, 12, true                        => (2, 0)
+  30, 1, 12, true                       => none
+  30, 1, 12, false                      => (2, 6)
+  5, 1, 12, false                       => (0, 5)
+  1_000_000, 1_000_000, 1, true         => none
+  1_000_000, 1_000_000, 1_000_000, true => (1_000_000, 0)
+  9_901, 101, 1, true                   => none
+  1_000_000, 1, 1, true                 => (1_000_000, 0)
+  666_667, 3, 2, false                  => (1_000_000, 1)
+  333_334, 6, 2, false                  => none
 }
 
 const strip = Packing { pieces: 12, is_sealed: true }
@@ -28,4 +33,11 @@ expect recount([], 1, strip) == []
 test "each order has to be whole by itself, and the first that isn't is named" {
   orders = [(1, 12), (2, 6), (3, 6)].map(((id, count)) => EntryOrder { id, count })
   expect recount(orders, 1, strip) fails Fraction { order_id: 2, pieces: 6 }
+}
+
+test "the first order that comes to too many packs is named, unless any needs a fraction" {
+  orders =
+    [(1, 12), (2, 24_000), (3, 36_000), (4, 1)].map(((id, count)) => EntryOrder { id, count })
+  expect recount(orders[..3], 1_000, strip) fails TooManyPacks { order_id: 2, packs: 2_000_000 }
+  expect recount(orders, 1_000, strip) fails Fraction { order_id: 4, pieces: 1_000 }
 }

@@ -36,6 +36,7 @@ table Holds  | pieces: Int {
   half_strip | 6
   strip      | 12
   tray       | 30
+  slip       | 1_000_000
 }
 
 // The packs that the shop starts with.
@@ -111,18 +112,28 @@ fn Model.stock(edit self, shelf: Shelf, tag: Tag, count: Int) {
   @order_and_list(shelf.product_id, pack_id, shelf.pieces, count)
 }
 
+// Returns the code that this merge is refused with, if it is.
+fn Model.refusal(self, entry: Entry, each: Int, shelf: Shelf) -> Text? {
+  totals = @orders.filter(order => order.pack_id == entry.pack_id).map(order => order.pieces * each)
+  if @is_sealed[Int(shelf)] and totals.any(total => total % shelf.pieces != 0) {
+    return "fraction_of_sealed_pack"
+  }
+
+  if totals.any(total => total / shelf.pieces > 1_000_000) { return "too_many_packs" }
+  none
+}
+
 fn Model.merge(edit self, age: Age, each: Int, shelf: Shelf) {
   if @waiting.is_empty() { return }
   position = if age == :oldest { 0 } else { @waiting.size - 1 }
   (entry, pack_id) = (copy @waiting[position], @shelf_ids[Int(shelf)])
-  is_refused = @is_sealed[Int(shelf)]
-    and @orders.any(
-      order => order.pack_id == entry.pack_id and order.pieces * each % shelf.pieces != 0
-    )
+  merged = shop.merge(entry, pack_id, each)
+  if @refusal(entry, each, shelf) is some(code) {
+    expect merged.status() == 409 and merged.text_at("code") == code
+    return
+  }
 
-  expect shop.merge(entry, pack_id, each).status() == if is_refused { 409 } else { 200 }
-  if is_refused { return }
-
+  expect merged.status() == 200
   _ = @waiting.remove(position)
   for edit order in @orders {
     if order.pack_id != entry.pack_id { continue }

@@ -5,7 +5,7 @@ import server/db { Db, Tx }
 import server/http
 import server/verbs { Verbs }
 import ./access { Owner, Person }
-import ./counting { EntryOrder, PackSize, Packing, Recounted }
+import ./counting { EntryOrder, Fraction, PackSize, Packing, Recounted, TooManyPacks }
 import ./entries { Entry }
 import ./labels { Label }
 import ./merge_checks
@@ -35,11 +35,17 @@ fn plan(edit tx: Tx, entry_id: Int, wanted: Wanted) -> Plan {
   )
 
   packing = Packing { pieces: into.pieces, is_sealed: into.is_sealed }
-  orders = counting.recount(ordered, wanted.pieces, packing) catch e {
-    fail error.conflict(
-      "order {e.order_id} is for {e.pieces} pieces, which don't make whole packs of {into.pieces}",
-      code: "fraction_of_sealed_pack",
-    )
+  orders = counting.recount(ordered, wanted.pieces, packing) catch refusal {
+    fail match refusal {
+      Fraction(e) => error.conflict(
+        "order {e.order_id} is for {e.pieces} pieces, which don't make whole packs of {into.pieces}",
+        code: "fraction_of_sealed_pack",
+      )
+      TooManyPacks(e) => error.conflict(
+        "order {e.order_id} would come to {e.packs} packs, and an order is for at most 1000000",
+        code: "too_many_packs",
+      )
+    }
   }
 
   Plan { entry, into, orders }

@@ -144,6 +144,59 @@ test "a merge that would leave an order of over a million packs is refused, and 
   })
 }
 
+test "a million packs may have loose pieces besides" {
+  with_server(() => {
+    strip = add_pack(add_product("Shampoo"), 12, is_sealed: false)
+    (entry, shah) = (add_entry("333", 48), shop.add_customer("Mrs Shah"))
+    order = add_order(shah, entry.pack_id, 923_077)
+
+    refused = shop.merge(entry, strip, 14)
+    expect refused.status() == 409 and refused.text_at("code") == "too_many_packs"
+    expect shop.merge(entry, strip, 13).status() == 200
+    expect counts(0) == [strip, 1_000_000, 1, 12_000_001]
+    expect owner().put("/orders/{order}", shop.order_body(shah, strip, 1_000_000, 1)).status()
+      == 200
+  })
+}
+
+// Returns the code of the 409 that both the preview and the merge get.
+fn conflict(entry: shop.Entry, pack_id: Int, pieces: Int) -> Text {
+  (shown, refused) = (shop.preview(entry, pack_id, pieces), shop.merge(entry, pack_id, pieces))
+  expect shown.status() == 409 and refused.status() == 409 and shown.body == refused.body
+  refused.text_at("code")
+}
+
+test "a fraction of a sealed pack is the refusal, even if an earlier order has too many packs" {
+  with_server(() => {
+    (five, entry) = (add_pack(add_product("Shampoo"), 5), add_entry("333", 48))
+    shah = shop.add_customer("Mrs Shah")
+    _ = add_order(shah, entry.pack_id, 10_000)
+    later = add_order(shah, entry.pack_id, 1)
+
+    expect conflict(entry, five, 1_001) == "fraction_of_sealed_pack"
+    expect owner().delete("/orders/{later}").status() == 204
+    expect conflict(entry, five, 1_001) == "too_many_packs"
+  })
+}
+
+test "a larger order from an earlier merge stays as it is, and can be read, reduced and deleted" {
+  with_server(() => {
+    (single, entry) = (add_pack(add_product("Shampoo"), 1), add_entry("333", 48))
+    shah = shop.add_customer("Mrs Shah")
+    _ = (add_order(shah, single, 1), add_order(shah, single, 1))
+    expect shop.database_accepts("update regular_order set packs = 2000000")
+
+    _ = add_order(shah, entry.pack_id, 2)
+    expect shop.merge(entry, single, 12).status() == 200
+    expect owner().put("/packs/{single}", `{"is_sealed":false}`).status() == 200
+    expect counts(0) == [single, 2_000_000, 0, 2_000_000]
+
+    expect owner().put("/orders/1", shop.order_body(shah, single, 1_000_001)).status() == 400
+    expect owner().put("/orders/1", shop.order_body(shah, single, 2_000)).int_at("packs") == 2_000
+    expect owner().delete("/orders/2").status() == 204
+  })
+}
+
 type OrderSize = Count where it >= 1
 
 test "after any merge, an order can be sent back as it is" (

@@ -56,13 +56,18 @@ def largest_values():
     name, barcode, million, crore = "श" * 100, "7" * 64, 10**6, 10**7
     product = add("/products", name=name)["id"]
     single = add(f"/products/{product}/packs", pieces=1, is_sealed=True)["id"]
+    crate = add(f"/products/{product}/packs", pieces=million, is_sealed=True)["id"]
     entry = add("/entries", name=name, barcode=barcode, printed_price=crore)
     customer, supplier = add("/customers", name=name)["id"], add("/suppliers", name=name)["id"]
-    add("/orders", customer_id=customer, pack_id=entry["pack_id"], packs=million, every_days=1)
+    order = dict(customer_id=customer, packs=million, every_days=1)
+    order_id = add("/orders", pack_id=entry["pack_id"], **order)["id"]
     add("/listings", supplier_id=supplier, pack_id=entry["pack_id"], packs=million, cost=crore)
-    add(f"/entries/{entry['id']}/merge", pack_id=single, pieces=million)
+    status, refused = send("POST", f"/entries/{entry['id']}/merge", dict(pack_id=single, pieces=million))
+    assert (status, refused["code"]) == (409, "too_many_packs")
+    add(f"/entries/{entry['id']}/merge", pack_id=crate, pieces=million)
 
-    assert [order["pieces"] for order in all_pages(f"/orders?pack_id={single}")] == [10**12]
+    assert [saved["pieces"] for saved in all_pages(f"/orders?pack_id={crate}")] == [10**12]
+    ok("PUT", f"/orders/{order_id}", dict(order, pack_id=crate))
     scanned = ok("GET", f"/scan?barcode={barcode}")
     assert scanned["choices"][0]["selling_price"] == crore
     assert scanned["suppliers"][0]["listing"]["pieces"] == 10**12
