@@ -1,28 +1,5 @@
 # Notes
 
-## Open questions for the owner
-- **What should a merge do when the entry and the chosen pack differ in size?** Say the entry is a
-  strip of twelve, and she folds it into the single sachet. Regular orders are recounted in sachets.
-  But the barcode, its prices and the supplier listings go to the product's pack of twelve, which is
-  added if it's missing. Otherwise a scan would offer one sachet at the price of a strip.
-  Likewise, folding a single sachet into a sealed strip adds a pack of one, and a supplier's lot of 100
-  stays in singles, instead of refusing the merge.
-- **May helpers see what suppliers charge?** A scan returns suppliers, so they see each cost too.
-- **Should a merge be undoable?** It isn't. She can preview it first, and afterward correct labels,
-  listings and orders one by one.
-- **Should a helper's price for a known barcode wait for the owner?** It's offered at once, as a choice
-  that's marked `is_counter_entry`, even if it sells at 0 or claims a higher printed price. A merge
-  then keeps it, unless the pack has that label already, and the preview shows no prices.
-- **Should helpers be able to change or delete any regular order?** They can, and the book doesn't
-  keep what it was.
-- **May a loose piece cost more than the same piece in a pack of one?** From a strip of twelve at 30
-  rupees it's 2.50, even if the single sachet's label says 2. It could be capped at that.
-- **Do any of the shop's scanners add a prefix such as `]E0`, or expand a short UPC-E code to 12
-  digits?** Those count as other barcodes, so scanners that differ in this would each see only their own
-  prices. Set them all alike. The book can't tell a UPC-E code from another of 8 digits.
-- **Will anyone edit the book directly in SQL?** A merge that's made there isn't checked for keeping
-  its pieces. The database could instead be closed to all but the service.
-
 ## Rules that must always hold
 1. After a merge, every customer's regular order is for exactly as many pieces as before, and comes
    as often.
@@ -35,14 +12,23 @@
    That includes the price of an entry that's waiting. Once a helper's token has been revoked or
    replaced, nothing more is saved with it, even by a request that had begun.
 7. No merge leaves an order that the book would refuse if it were sent back unchanged.
+8. A preview changes nothing. If the owner merges straight after it, the pack, label, listings and
+   orders are exactly as it showed, or the merge is refused as it was.
 
 ## Other rules
 - A counter entry is a product with one sealed pack of one piece, and one label. Until it's merged,
   its orders and listings count the thing that was scanned. It's renamed or deleted as any product is.
-- A helper may add an entry for a barcode that's already known, as when the price on it is new.
+- A helper may add an entry for a barcode that's already known, as when the price on it is new. Its
+  price is offered at once, marked `is_counter_entry`, even if it sells at 0, since a customer is waiting.
+- Helpers may see what suppliers charge, and may change or delete any regular order. The book doesn't
+  keep what an order was.
 - Only a counter entry can be merged, and not into another entry. For something really new, the owner
   adds the product and its pack first. After a merge, the entry and its pack are gone.
-- A pack that a merge adds is sealed.
+- A merge is final. Afterward the owner can only correct labels, listings and orders one by one.
+- When the entry and the chosen pack differ in size, orders go to the chosen pack. The label and the
+  listings go to the product's pack of the entry's size, which is added, sealed, if it's missing.
+- A preview shows that pack, the label as it would stand there, and the entry's listings and orders as
+  they'd be afterward, in order of id. `is_new` is true of a pack or a label that the merge would add.
 - A merge keeps the entry's selling price. But if the pack already has the entry's barcode at that
   printed price, its own selling price stands.
 - A merge never combines orders or listings, so each order has to make whole sealed packs by itself.
@@ -54,7 +40,7 @@
 - A barcode with several labels offers a choice even if their prices are the same.
 - A label with no selling price sells at its printed price.
 - A pack that may be opened has a `loose_piece_price` in a scan: its selling price divided by its
-  pieces, rounded down to the paisa.
+  pieces, rounded down to the paisa. It isn't capped by a single piece's label, which may be old stock.
 - A product has one pack of each size, and a pack's size never changes.
 - A pack can't be sealed while an order has loose pieces of it.
 - Nothing can be deleted while an order or a listing names it, or names one of its packs. Otherwise a
@@ -62,5 +48,8 @@
 - A barcode has 1 to 64 printable ASCII characters, and spaces around it are ignored. Those of 8, 12, 13
   or 14 digits are the same if they differ only by zeros in front, and are shown in the shortest of 8,
   13 and 14 digits that fits. Check digits aren't tested, so the shop can make up codes for loose goods.
+- A barcode with a scanner's prefix, such as `]E0`, or a UPC-E code that's expanded to 12 digits,
+  counts as another barcode.
 - A name has up to 100 characters, and needn't be unique. A pack's size, or a count that's sent, is at
   most 1,000,000. An amount is at most one crore rupees, in whole paise, and a printed price isn't 0.
+- Nobody edits the book directly in SQL. A merge that was made there wouldn't be checked.
