@@ -31,6 +31,13 @@ pub fn of_product(edit tx: Tx, product_id: Int) -> List<Label> {
     """)
 }
 
+pub fn find(edit tx: Tx, pack_id: Int, barcode: Barcode, printed_price: PrintedPrice) -> Label? {
+  tx.one<Label>("""
+    select * from {access.labels()}
+    where pack_id = {pack_id} and barcode = {barcode} and printed_price = {printed_price}
+    """)
+}
+
 // If the pack has a label with this barcode and printed price, it keeps its own selling price.
 pub fn get_or_add(
   owner: Owner,
@@ -39,10 +46,8 @@ pub fn get_or_add(
   barcode: Barcode,
   price: Price,
 ) -> Label {
-  add_if_new(owner, edit tx, pack_id, barcode, price) else row.required(tx.one<Label>("""
-    select * from {access.labels()}
-    where pack_id = {pack_id} and barcode = {barcode} and printed_price = {price.printed_price}
-    """))
+  add_if_new(owner, edit tx, pack_id, barcode, price)
+    else row.required(find(edit tx, pack_id, barcode, price.printed_price))
 }
 
 fn add_if_new(owner: Owner, edit tx: Tx, pack_id: Int, barcode: Barcode, price: Price) -> Label? {

@@ -1,15 +1,18 @@
 // The owner folds a counter entry into the right product and pack size.
 import error
+import format { Flat }
 import json { Json }
 import server/db { Db, Tx }
 import server/http
 import server/verbs { Verbs }
 import ./access { Owner, Person }
+import ./barcodes { Barcode }
 import ./counting { EntryOrder, Fraction, PackSize, Packing, Recounted, TooManyPacks }
 import ./entries { Entry }
 import ./labels { Label }
 import ./merge_checks
 import ./packs { Pack }
+import ./prices { Amount, Price }
 import ./suppliers { Listing }
 
 pub fn add_routes(edit router: http.Router<Person>) {
@@ -52,11 +55,51 @@ fn plan(edit tx: Tx, entry_id: Int, wanted: Wanted) -> Plan {
 }
 
 data WantedInQuery is http.Query { pack_id: Int, pieces: PackSize }
-data Preview is Json { orders: List<Recounted> }
+
+// These are as they'd be after the merge. `is_new` is true of one that it would add.
+data ShownPack is Json { pieces: PackSize, is_sealed: Bool, is_new: Bool }
+data ShownLabel is Json { barcode: Barcode, price: Flat<Price>, is_new: Bool }
+data ShownListing is Json { id: Int, supplier_id: Int, packs: Int, pieces: Int, cost: Amount }
+
+data Preview is Json {
+  pack: ShownPack,
+  label: ShownLabel,
+  listings: List<ShownListing>,
+  orders: List<Recounted>,
+}
 
 fn preview(_: Owner, edit tx: Tx, id: Int, query: WantedInQuery) -> Preview {
   wanted = Wanted { pack_id: query.pack_id, pieces: query.pieces }
-  Preview { orders: plan(edit tx, id, wanted).orders }
+  Plan { entry, into, orders } = plan(edit tx, id, wanted)
+
+  same_size = packs.find_by_size(edit tx, into.product_id, wanted.pieces)
+  pack = ShownPack {
+    pieces: wanted.pieces,
+    is_sealed: same_size?.is_sealed else packs.is_sealed_when_added,
+    is_new: same_size is none,
+  }
+
+  label = show_label(edit tx, entry, same_size)
+  listings = suppliers.listings_of_pack(edit tx, entry.pack_id).map(lot => ShownListing {
+    id: lot.id,
+    supplier_id: lot.supplier_id,
+    packs: lot.packs,
+    pieces: lot.packs * wanted.pieces,
+    cost: lot.cost,
+  })
+
+  Preview { pack, label, listings, orders }
+}
+
+// A pack that has the entry's barcode at that printed price keeps its own selling price.
+fn show_label(edit tx: Tx, entry: Entry, same_size: Pack?) -> ShownLabel {
+  if same_size is some(pack)
+      and labels.find(edit tx, pack.id.value, entry.barcode, entry.price.value.printed_price)
+        is some(own) {
+    return ShownLabel { barcode: own.barcode, price: own.price, is_new: false }
+  }
+
+  ShownLabel { barcode: entry.barcode, price: entry.price, is_new: true }
 }
 
 data Merged is Json { label: Label, listings: List<Listing>, orders: List<Recounted> }

@@ -247,6 +247,102 @@ test "only a counter entry is merged, only into a real pack, and only once" {
   })
 }
 
+// ## Previews
+
+// Returns Shampoo's sealed single, and its strip of twelve that may be opened.
+fn add_shampoo() -> (Int, Int) {
+  shampoo = add_product("Shampoo")
+  (single, strip) = (add_pack(shampoo, 1), add_pack(shampoo, 12, is_sealed: false))
+  _ = (add_label(single, "111", 2, 2), add_label(strip, "222", 30, 28))
+  (single, strip)
+}
+
+test "a preview shows a helper's price of 0, so the owner can correct it before she merges" {
+  with_server(() => {
+    (_, strip) = add_shampoo()
+    raju = shop.add_helper("Raju")
+    added = raju.post("/entries", shop.entry_body("222", 32, 0))
+    entry = shop.Entry { id: added.int_at("id"), pack_id: added.int_at("pack_id") }
+
+    expect shop.preview(entry, strip, 12).body
+      == `{"pack":{"pieces":12,"is_sealed":false,"is_new":false},`
+        + `"label":{"barcode":"222","printed_price":32.00,"selling_price":0.00,"is_new":true},`
+        + `"listings":[],"orders":[]}`
+    expect owner().get("/entries").json_at("items.0") == added.body
+    expect raju.get("/entries/{entry.id}/merge?pack_id={strip}&pieces=12").status() == 403
+
+    expect owner().put("/labels/3", shop.label_body("222", 32, 31)).status() == 200
+    expect shop.preview(entry, strip, 12).json_at("label.selling_price") == "31.00"
+    expect shop.merge(entry, strip, 12).status() == 200
+
+    scanned = owner().get("/scan?barcode=222")
+    expect scanned.json_at("must_choose") == "true" and scanned.int_at("choices.size") == 2
+    for i, price in ["28.00", "31.00"] {
+      expect scanned.int_at("choices.{i}.pack_id") == strip
+      expect scanned.json_at("choices.{i}.selling_price") == price
+    }
+  })
+}
+
+test "a preview shows the pack's own selling price if it has that label already" {
+  with_server(() => {
+    (single, strip) = add_shampoo()
+    entry = add_entry("222", 30, 5)
+    own = `{"barcode":"222","printed_price":30.00,"selling_price":28.00,"is_new":false}`
+    expect shop.preview(entry, strip, 12).json_at("label") == own
+
+    // What counts is the pack of the entry's size, and not the chosen one.
+    expect shop.preview(entry, single, 12).json_at("label") == own
+    expect shop.preview(entry, strip, 1).json_at("label")
+      == `{"barcode":"222","printed_price":30.00,"selling_price":5.00,"is_new":true}`
+
+    expect shop.merge(entry, strip, 12).status() == 200
+    scanned = owner().get("/scan?barcode=222")
+    expect scanned.int_at("choices.size") == 1
+    expect scanned.json_at("choices.0.selling_price") == "28.00"
+  })
+}
+
+test "a preview shows a pack that the merge would add, and doesn't add it" {
+  with_server(() => {
+    (single, _) = add_shampoo()
+    entry = add_entry("333", 48)
+    _ = shop.add_listing(shop.add_supplier("Mehta"), entry.pack_id, 10, 400)
+    _ = add_order(shop.add_customer("Mrs Shah"), entry.pack_id, 2)
+    before = whole_book()
+
+    expect shop.preview(entry, single, 24).body
+      == `{"pack":{"pieces":24,"is_sealed":true,"is_new":true},`
+        + `"label":{"barcode":"333","printed_price":48.00,"selling_price":48.00,"is_new":true},`
+        + `"listings":[{"id":1,"supplier_id":1,"packs":10,"pieces":240,"cost":400.00}],`
+        + `"orders":[{"id":1,"packs":48,"loose_pieces":0,"pieces":48}]}`
+    expect whole_book() == before
+
+    expect shop.merge(entry, single, 24).body
+      == `{"label":{"id":4,"pack_id":4,"barcode":"333","printed_price":48.00,"selling_price":48.00},`
+        + `"listings":[{"id":1,"supplier_id":1,"pack_id":4,"packs":10,"pieces":240,"cost":400.00}],`
+        + `"orders":[{"id":1,"packs":48,"loose_pieces":0,"pieces":48}]}`
+    shampoo = owner().get("/products/1")
+    expect shampoo.int_at("packs.size") == 3
+    expect shampoo.json_at("packs.2") == `{"id":4,"product_id":1,"pieces":24,"is_sealed":true}`
+    expect counts(0) == [single, 48, 0, 48]
+  })
+}
+
+test "a preview's listings are in order of id, even after one has been corrected" {
+  with_server(() => {
+    (_, strip) = add_shampoo()
+    (entry, mehta) = (add_entry("333", 48), shop.add_supplier("Mehta"))
+    for pack_id in [strip, entry.pack_id, strip] { _ = shop.add_listing(mehta, pack_id, 1, 20) }
+    expect owner().put("/listings/1", shop.listing_body(mehta, entry.pack_id, 3, 55)).status()
+      == 200
+
+    expect shop.preview(entry, strip, 12).json_at("listings")
+      == `[{"id":1,"supplier_id":1,"packs":3,"pieces":36,"cost":55.00},`
+        + `{"id":2,"supplier_id":1,"packs":1,"pieces":12,"cost":20.00}]`
+  })
+}
+
 // ## Races and failures
 
 test "an order that's taken during a merge is converted, or else turned away" {

@@ -29,18 +29,24 @@ pub fn of_product(edit tx: Tx, product_id: Int) -> List<Pack> {
   tx.all<Pack>("select * from {access.packs()} where product_id = {product_id} order by pieces")
 }
 
-// Returns the product's pack of this size. If it has none, this adds a sealed one.
+pub fn find_by_size(edit tx: Tx, product_id: Int, pieces: PackSize) -> Pack? {
+  tx.one<Pack>(
+    "select * from {access.packs()} where product_id = {product_id} and pieces = {pieces}"
+  )
+}
+
+// Whether a pack that `get_or_add` adds is sealed.
+pub const is_sealed_when_added = true
+
+// Returns the product's pack of this size, which is added if it's missing.
 pub fn get_or_add(owner: Owner, edit tx: Tx, product_id: Int, pieces: PackSize) -> Pack {
   tx.execute("""
     insert into {access.packs_to_edit(owner)} (product_id, pieces, is_sealed)
-    values ({product_id}, {pieces}, true) on conflict (product_id, pieces) do nothing
+    values ({product_id}, {pieces}, {is_sealed_when_added})
+    on conflict (product_id, pieces) do nothing
     """)
 
-  row.required(
-    tx.one<Pack>(
-      "select * from {access.packs()} where product_id = {product_id} and pieces = {pieces}"
-    )
-  )
+  row.required(find_by_size(edit tx, product_id, pieces))
 }
 
 data NewPack is Json { pieces: PackSize, is_sealed: Bool }

@@ -72,6 +72,10 @@ pub fn of_products(edit tx: Tx, product_ids: [Int]) -> List<Source> {
     """)
 }
 
+pub fn listings_of_pack(edit tx: Tx, pack_id: Int) -> List<Listing> {
+  tx.all<Listing>("select * from {listings()} where pack_id = {pack_id} order by id")
+}
+
 // Each lot keeps its number of packs and its cost. Returns the listings as they then are.
 pub fn move_listings(
   owner: Owner,
