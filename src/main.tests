@@ -127,7 +127,7 @@ fn Model.merge(edit self, age: Age, each: Int, shelf: Shelf) {
   if @waiting.is_empty() { return }
   position = if age == :oldest { 0 } else { @waiting.size - 1 }
   (entry, pack_id) = (copy @waiting[position], @shelf_ids[Int(shelf)])
-  merged = shop.merge(entry, pack_id, each)
+  merged = merge_as_previewed(entry, shelf.product_id, pack_id, each)
   if @refusal(entry, each, shelf) is some(code) {
     expect merged.status() == 409 and merged.text_at("code") == code
     return
@@ -161,11 +161,50 @@ fn Model.toggle_seal(edit self, shelf: Shelf) {
   if not is_refused { @is_sealed[Int(shelf)] = seals }
 }
 
-// Returns these fields of each item in one of the reply's lists, with spaces between them.
+// Returns these fields of an object in the reply, with spaces between them.
+fn line(reply: Reply, path: Str, fields: [Str]) -> Text {
+  fields.map(field => reply.json_at("{path}.{field}")).join(" ")
+}
+
+// Returns a line for each item in one of the reply's lists.
 fn lines(reply: Reply, list: Str, fields: [Str]) -> List<Text> {
-  List.filled_by(reply.int_at("{list}.size"), i => {
-    fields.map(field => reply.json_at("{list}.{i}.{field}")).join(" ")
-  })
+  List.filled_by(reply.int_at("{list}.size"), i => line(reply, "{list}.{i}", fields))
+}
+
+// Previews a merge and then makes it, and expects the book to be left just as the preview showed.
+fn merge_as_previewed(entry: Entry, product_id: Int, pack_id: Int, each: Int) -> Reply {
+  (book, before) = (shop.whole_book(), owner().get("/products/{product_id}"))
+  shown = shop.preview(entry, pack_id, each)
+  expect shop.whole_book() == book
+
+  merged = shop.merge(entry, pack_id, each)
+  expect shown.status() == merged.status()
+  if merged.status() != 200 {
+    expect shown.body == merged.body and shop.whole_book() == book
+    return merged
+  }
+
+  after = owner().get("/products/{product_id}")
+  for (part, list) in [("pack", "packs"), ("label", "labels")] {
+    added = after.int_at("{list}.size") - before.int_at("{list}.size")
+    expect added == if shown.json_at("{part}.is_new") == "true" { 1 } else { 0 }
+  }
+
+  labeled = merged.int_at("label.pack_id")
+  (pack, label) = (["pieces", "is_sealed"], ["barcode", "printed_price", "selling_price"])
+  expect lines(after, "packs", ["id"] + pack).has("{labeled} {line(shown, "pack", pack)}")
+  expect lines(after, "labels", ["pack_id"] + label).has("{labeled} {line(shown, "label", label)}")
+
+  for (list, saved_on, fields) in [
+    ("listings", labeled, ["id", "supplier_id", "packs", "pieces", "cost"][..]),
+    ("orders", pack_id, ["id", "packs", "loose_pieces", "pieces"][..]),
+  ] {
+    saved = lines(owner().get("/{list}?pack_id={saved_on}"), "items", fields)
+    expect lines(shown, list, fields) == lines(merged, list, fields)
+    expect lines(shown, list, fields).all(item => saved.has(item))
+  }
+
+  merged
 }
 
 fn Model.compare(self) {
@@ -225,6 +264,9 @@ test "the server agrees with a book that's kept in pieces" (steps: Steps) {
 
       model.compare()
     }
+
+    // This repeats the first entry's label at another selling price, which drawn steps seldom do.
+    model.enter(raju, Tag { code: :first, printed: :old_price, discount: 2 }, [])
 
     // No run ends without merging what it entered. Any count fits single pieces.
     while not model.waiting.is_empty() {

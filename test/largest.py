@@ -10,6 +10,7 @@ from concurrent.futures import ThreadPoolExecutor
 
 TOKEN = "the owner's token for this script"
 ORDERS = 3000
+LISTINGS = 1000
 CHOICES = 500
 local = threading.local()
 
@@ -64,6 +65,9 @@ def largest_values():
     add("/listings", supplier_id=supplier, pack_id=entry["pack_id"], packs=million, cost=crore)
     status, refused = send("POST", f"/entries/{entry['id']}/merge", dict(pack_id=single, pieces=million))
     assert (status, refused["code"]) == (409, "too_many_packs")
+    shown = ok("GET", f"/entries/{entry['id']}/merge?pack_id={crate}&pieces={million}")
+    assert shown["label"] == dict(barcode=barcode, printed_price=crore, selling_price=crore, is_new=True)
+    assert shown["listings"][0]["pieces"] == shown["orders"][0]["pieces"] == 10**12
     add(f"/entries/{entry['id']}/merge", pack_id=crate, pieces=million)
 
     assert [saved["pieces"] for saved in all_pages(f"/orders?pack_id={crate}")] == [10**12]
@@ -86,6 +90,9 @@ def merge_among_orders():
     box = add(f"/products/{product}/packs", pieces=50, is_sealed=False)["id"]
     entry = add("/entries", name="blue shampoo", barcode="890", printed_price=24)
     customer = add("/customers", name="The hostel")["id"]
+    supplier = add("/suppliers", name="Mehta")["id"]
+    for packs in range(1, LISTINGS + 1):
+        add("/listings", supplier_id=supplier, pack_id=entry["pack_id"], packs=packs, cost=packs)
     expected, enough = {}, threading.Event()
 
     # Each helper keeps taking orders for the entry until it's gone.
@@ -107,11 +114,18 @@ def merge_among_orders():
         helpers = [pool.submit(take_orders) for _ in range(4)]
         enough.wait()
         del local.connection  # It may have been idle for too long.
+        shown = ok("GET", f"/entries/{entry['id']}/merge?pack_id={box}&pieces=12")
         started = time.monotonic()
         merged = add(f"/entries/{entry['id']}/merge", pack_id=box, pieces=12)
         print(f"merged {len(merged['orders'])} orders in {time.monotonic() - started:.2f} s")
         for helper in helpers:
             helper.result()
+
+    # Orders that were taken after the preview are merged too.
+    merged_orders = {order["id"]: order for order in merged["orders"]}
+    assert len(shown["orders"]) >= ORDERS and len(shown["listings"]) == LISTINGS
+    assert all(order == merged_orders[order["id"]] for order in shown["orders"])
+    assert [dict(lot, pack_id=merged["label"]["pack_id"]) for lot in shown["listings"]] == merged["listings"]
 
     orders = all_pages(f"/orders?pack_id={box}")
     assert len(expected) >= ORDERS
