@@ -19,7 +19,7 @@
 - A counter entry is a product with one sealed pack of one piece, and one label. Until it's merged,
   its orders and listings count the thing that was scanned. It's renamed or deleted as any product is.
 - A helper may add an entry for a barcode that's already known, as when the price on it is new. Its
-  price is offered at once, marked `is_counter_entry`, even if it sells at 0, since a customer is waiting.
+  price is offered at once, even if it's 0, since a customer is waiting. It's marked `is_counter_entry`.
 - Helpers may see what suppliers charge, and may change or delete any regular order. The book doesn't
   keep what an order was.
 - Only a counter entry can be merged, and not into another entry. For something really new, the owner
