@@ -1,5 +1,14 @@
 # Notes
 
+## Open questions
+- Should an undo remove a pack or a label that was there before its merge, if an earlier merge added
+  it? Say that a merge adds a pack of 24, and the owner deletes its label. If another entry is merged
+  into that empty pack and then undone, the ticket's rule for packs removes it, though rule 9 would
+  keep it. Likewise for a label that outlived its merge's undo and was then corrected back. For now the
+  rules for packs and labels decide, and rule 9 counts the owner's correction as something that changed.
+- If a merge moved no orders, did it use the chosen pack "for its orders"? For now it didn't, so its
+  undo leaves that pack alone, unless the label went there too.
+
 ## Rules that must always hold
 1. After a merge, every customer's regular order is for exactly as many pieces as before, and comes
    as often.
@@ -14,6 +23,10 @@
 7. No merge leaves an order that the book would refuse if it were sent back unchanged.
 8. A preview changes nothing. If the owner merges straight after it, the pack, label, listings and
    orders are exactly as it showed, or the merge is refused as it was.
+9. If nothing else has changed, undoing merges, in any order, leaves the book exactly as it was before
+   them, apart from the list of merges. An undo happens whole or not at all.
+10. An undo deletes no order or listing, and changes none that its merge didn't move.
+11. After an undo, a scan of any barcode still offers every printed price that it offered just before.
 
 ## Other rules
 - A counter entry is a product with one sealed pack of one piece, and one label. Until it's merged,
@@ -21,10 +34,9 @@
 - A helper may add an entry for a barcode that's already known, as when the price on it is new. Its
   price is offered at once, even if it's 0, since a customer is waiting. It's marked `is_counter_entry`.
 - Helpers may see what suppliers charge, and may change or delete any regular order. The book doesn't
-  keep what an order was.
+  keep what an order was before such a change.
 - Only a counter entry can be merged, and not into another entry. For something really new, the owner
   adds the product and its pack first. After a merge, the entry and its pack are gone.
-- A merge is final. Afterward the owner can only correct labels, listings and orders one by one.
 - When the entry and the chosen pack differ in size, orders go to the chosen pack. The label and the
   listings go to the product's pack of the entry's size, which is added, sealed, if it's missing.
 - A preview shows that pack, the label as it would stand there, and the entry's listings and orders as
@@ -37,6 +49,22 @@
   message names one such order. If any order needs a fraction of a sealed pack, that's the refusal.
 - A larger order that an earlier merge saved stays as it is, and holds up no merge. It can be read,
   deleted, or reduced to 1,000,000 packs or fewer.
+- Each merge is recorded, and only the owner lists or undoes them. Previews, refused merges and merges
+  from before there were records aren't listed. A record never stops anything from being deleted.
+- Any recorded merge can be undone once, in any order, even if its product has been deleted. The entry
+  waits again with the same ids, name, barcode, prices, helper and time. Merging it again makes a new
+  record.
+- An order or a listing that the merge moved goes back with its old count, if it's on the pack where
+  the merge put it, for the same number of pieces, however those are split into packs and loose ones.
+  It keeps its present customer and days, or supplier and cost. Any other is left, or stays deleted.
+- An undo removes the label that its merge added or reused only if some merge added it, it still has
+  the barcode and printed price that it was added with, those are the entry's, and every other merge
+  that added or reused it has been undone.
+- If the merge itself added the label, and that still has the entry's barcode and printed price, the
+  entry takes the label's present selling price, whether or not the label is removed.
+- An undo removes a pack that its merge used for its orders or its label, if some merge added it and it's
+  left with no label, listing or order. The owner's own labels and packs always stay, and so do those
+  from before there were records.
 - A barcode with several labels offers a choice even if their prices are the same.
 - A label with no selling price sells at its printed price.
 - A pack that may be opened has a `loose_piece_price` in a scan: its selling price divided by its
