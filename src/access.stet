@@ -191,3 +191,23 @@ Orders is tables.Shared { name = "regular_order" }
 pub fn orders() -> sql.Rows<Orders> { Orders.rows().read_only() }
 pub fn orders_to_edit(_: Writer) -> sql.Writable<Orders, sql.Everyone> { Orders.rows() }
 pub fn orders_to_recount(_: Owner) -> sql.Writable<Orders, sql.Everyone> { Orders.rows() }
+
+// ## Records of merges
+// Only the owner reads or writes these.
+
+pub type MergeRecords {}
+MergeRecords is tables.Shared { name = "merge_record" }
+
+pub fn merge_records(_: Owner) -> sql.Writable<MergeRecords, sql.Everyone> { MergeRecords.rows() }
+
+pub type MovedOrders {}
+MovedOrders is tables.Shared { name = "moved_order" }
+
+pub fn moved_orders(_: Owner) -> sql.Writable<MovedOrders, sql.Everyone> { MovedOrders.rows() }
+
+pub type MovedListings {}
+MovedListings is tables.Shared { name = "moved_listing" }
+
+pub fn moved_listings(_: Owner) -> sql.Writable<MovedListings, sql.Everyone> {
+  MovedListings.rows()
+}

@@ -129,5 +129,44 @@ pub Migrations is db.Schema {
       "validate_short_barcodes",
       "alter table label validate constraint short_barcode_is_unpadded",
     ),
+    // These have no foreign keys into the book, since a record never stops anything being deleted.
+    db.step(
+      "create_merge_records",
+      """
+        create table merge_record (
+          id bigserial primary key,
+          merged_at timestamptz not null default now(),
+          is_undone boolean not null default false,
+          entry_id bigint not null,
+          entry_pack_id bigint not null,
+          entry_label_id bigint not null,
+          name text not null,
+          barcode text not null,
+          printed_price numeric(10, 2) not null,
+          selling_price numeric(10, 2) not null,
+          helper_id bigint,
+          added_at timestamptz not null,
+          product_id bigint not null,
+          pack_id bigint not null,
+          pieces bigint not null,
+          label_id bigint not null,
+          label_pack_id bigint not null,
+          added_label boolean not null,
+          added_pack boolean not null);
+        create index merge_by_barcode on merge_record (barcode, id);
+        create index merge_by_label on merge_record (label_id);
+        create index merge_by_added_pack on merge_record (label_pack_id) where added_pack;
+        create table moved_order (
+          merge_id bigint not null references merge_record,
+          order_id bigint not null,
+          old_packs bigint not null,
+          primary key (merge_id, order_id));
+        create table moved_listing (
+          merge_id bigint not null references merge_record,
+          listing_id bigint not null,
+          old_packs bigint not null,
+          primary key (merge_id, listing_id))
+        """,
+    ),
   ]
 }

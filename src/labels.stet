@@ -38,16 +38,17 @@ pub fn find(edit tx: Tx, pack_id: Int, barcode: Barcode, printed_price: PrintedP
     """)
 }
 
-// If the pack has a label with this barcode and printed price, it keeps its own selling price.
+// Returns the pack's label with this barcode and printed price, and whether it has been added. One
+// that was there keeps its own selling price.
 pub fn get_or_add(
   owner: Owner,
   edit tx: Tx,
   pack_id: Int,
   barcode: Barcode,
   price: Price,
-) -> Label {
-  add_if_new(owner, edit tx, pack_id, barcode, price)
-    else row.required(find(edit tx, pack_id, barcode, price.printed_price))
+) -> (Label, Bool) {
+  if add_if_new(owner, edit tx, pack_id, barcode, price) is some(added) { return (added, true) }
+  (row.required(find(edit tx, pack_id, barcode, price.printed_price)), false)
 }
 
 fn add_if_new(owner: Owner, edit tx: Tx, pack_id: Int, barcode: Barcode, price: Price) -> Label? {

@@ -13,6 +13,7 @@ import ./database
 import ./entries
 import ./helpers
 import ./labels
+import ./merge_records
 import ./merges
 import ./orders
 import ./packs
@@ -49,6 +50,7 @@ fn add_routes(edit router: http.Router<Person>) {
   suppliers.add_routes(edit router)
   orders.add_routes(edit router)
   merges.add_routes(edit router)
+  merge_records.add_routes(edit router)
   router.health("/healthz", () => true)
 }
 

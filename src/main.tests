@@ -305,6 +305,7 @@ fn set_up_shop(name: Str) -> Customer {
     refused: [
       (helper, "/helpers/*"),
       (helper, "/entries/:id/merge"),
+      (helper, "/merges/*"),
       (helper, "POST PUT DELETE /* except /entries /customers/* /orders/*"),
     ],
     never_changes: [
@@ -319,6 +320,7 @@ fn set_up_shop(name: Str) -> Customer {
       ),
       ([helper], "select * from listing"),
       ([helper], "select * from supplier"),
+      ([helper], "select * from merge_record"),
       ([helper], "select id, name, token_hash::text from helper"),
     ],
     never_sees: [([owner(), helper], "select encode(token_hash, 'hex') from helper")],

@@ -11,6 +11,7 @@ import ./counting { EntryOrder, Fraction, PackSize, Packing, Recounted, TooManyP
 import ./entries { Entry }
 import ./labels { Label }
 import ./merge_checks
+import ./merge_records { Labeled }
 import ./packs { Pack }
 import ./prices { Amount, Price }
 import ./suppliers { Listing }
@@ -102,7 +103,12 @@ fn show_label(edit tx: Tx, entry: Entry, same_size: Pack?) -> ShownLabel {
   ShownLabel { barcode: entry.barcode, price: entry.price, is_new: true }
 }
 
-data Merged is Json { label: Label, listings: List<Listing>, orders: List<Recounted> }
+data Merged is Json {
+  merge_id: Int,
+  label: Label,
+  listings: List<Listing>,
+  orders: List<Recounted>,
+}
 
 fn merge(owner: Owner, edit tx: Tx, id: Int, wanted: Wanted) -> Merged {
   // The database checks all of its writes, against the very merge that the owner asked for.
@@ -131,7 +137,7 @@ fn merge(owner: Owner, edit tx: Tx, id: Int, wanted: Wanted) -> Merged {
   // The entry's barcode, both of its prices and its listings go to a pack of that size.
   claim if succeeds {
     any entries.find(_, entry_id) returned some(found) {
-      any packs.get_or_add(_, _, _, pieces) returned pack {
+      any packs.get_or_add(_, _, _, pieces) returned (pack, _) {
         entry_id == id
           and pieces == wanted.pieces
           and labels.get_or_add(_, _, pack.id.value, found.barcode, found.price.value) returned _
@@ -142,17 +148,22 @@ fn merge(owner: Owner, edit tx: Tx, id: Int, wanted: Wanted) -> Merged {
 
   Plan { entry, into, orders } = plan(edit tx, id, wanted)
   merge_checks.begin(edit tx, entry.pack_id, wanted.pack_id, wanted.pieces)
-  save_orders(owner, edit tx, into, orders)
 
   // The label and the listings describe the very thing that was scanned, so they go to a pack of
   // its size, even if the orders are now counted in another.
-  same_size = packs.get_or_add(owner, edit tx, into.product_id, wanted.pieces).id.value
-  label = labels.get_or_add(owner, edit tx, same_size, entry.barcode, entry.price.value)
-  listings = suppliers.move_listings(owner, edit tx, entry.pack_id, same_size)
+  (same_size, added_pack) = packs.get_or_add(owner, edit tx, into.product_id, wanted.pieces)
+  label_pack_id = same_size.id.value
+  (label, added_label) =
+    labels.get_or_add(owner, edit tx, label_pack_id, entry.barcode, entry.price.value)
+
+  labeled = Labeled { label_id: label.id.value, label_pack_id, added_label, added_pack }
+  merge_id = merge_records.add(owner, edit tx, entry, into, wanted.pieces, labeled)
+  save_orders(owner, edit tx, into, orders)
+  listings = suppliers.move_listings(owner, edit tx, entry.pack_id, label_pack_id)
 
   // Foreign keys refuse this if an order or a listing was left behind.
   tx.must_change("delete from {access.products_to_edit(owner)} where id = {id}")
-  Merged { label, listings, orders }
+  Merged { merge_id, label, listings, orders }
 }
 
 fn save_orders(owner: Owner, edit tx: Tx, into: Pack, orders: [Recounted]) {

@@ -319,7 +319,7 @@ test "a preview shows a pack that the merge would add, and doesn't add it" {
     expect whole_book() == before
 
     expect shop.merge(entry, single, 24).body
-      == `{"label":{"id":4,"pack_id":4,"barcode":"333","printed_price":48.00,"selling_price":48.00},`
+      == `{"merge_id":1,"label":{"id":4,"pack_id":4,"barcode":"333","printed_price":48.00,"selling_price":48.00},`
         + `"listings":[{"id":1,"supplier_id":1,"pack_id":4,"packs":10,"pieces":240,"cost":400.00}],`
         + `"orders":[{"id":1,"packs":48,"loose_pieces":0,"pieces":48}]}`
     shampoo = owner().get("/products/1")
@@ -406,6 +406,7 @@ test "whatever fails, a merge that's retried is done once and in full" {
 
     _ = simulate(() => retrying.post(path, body))
     expect retrying.post(path, body).int_at("orders.0.pieces") == 24
+    expect owner().get("/merges").int_at("items.size") == 1
     expect counts(0) == [sachet, 24, 0, 24]
     scanned = owner().get("/scan?barcode=890")
     expect scanned.int_at("choices.size") == 1

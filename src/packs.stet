@@ -38,15 +38,16 @@ pub fn find_by_size(edit tx: Tx, product_id: Int, pieces: PackSize) -> Pack? {
 // Whether a pack that `get_or_add` adds is sealed.
 pub const is_sealed_when_added = true
 
-// Returns the product's pack of this size, which is added if it's missing.
-pub fn get_or_add(owner: Owner, edit tx: Tx, product_id: Int, pieces: PackSize) -> Pack {
-  tx.execute("""
+// Returns the product's pack of this size, and whether it was missing and has been added.
+pub fn get_or_add(owner: Owner, edit tx: Tx, product_id: Int, pieces: PackSize) -> (Pack, Bool) {
+  added = tx.execute_one<Pack>("""
     insert into {access.packs_to_edit(owner)} (product_id, pieces, is_sealed)
     values ({product_id}, {pieces}, {is_sealed_when_added})
-    on conflict (product_id, pieces) do nothing
+    on conflict (product_id, pieces) do nothing returning *
     """)
 
-  row.required(find_by_size(edit tx, product_id, pieces))
+  if added is some(pack) { return (pack, true) }
+  (row.required(find_by_size(edit tx, product_id, pieces)), false)
 }
 
 data NewPack is Json { pieces: PackSize, is_sealed: Bool }
