@@ -20,6 +20,7 @@ import ./packs
 import ./products
 import ./scans
 import ./suppliers
+import ./undos
 
 // No other route does a merge's work, where the database wouldn't know to check it.
 claim never uses suppliers.move_listings except [merges.merge]
@@ -51,6 +52,7 @@ fn add_routes(edit router: http.Router<Person>) {
   orders.add_routes(edit router)
   merges.add_routes(edit router)
   merge_records.add_routes(edit router)
+  undos.add_routes(edit router)
   router.health("/healthz", () => true)
 }
 

@@ -295,6 +295,7 @@ fn set_up_shop(name: Str) -> Customer {
   expect helper.post("/entries", discounted).status() == 201
   expect helper.get("/scan?barcode=890").status() == 200
   expect owner().get("/entries/{waiting.id}/merge?pack_id={tray}&pieces=1").status() == 200
+  expect shop.undo(shop.merge(merged, tray, 6).int_at("merge_id")).status() == 200
   expect shop.merge(merged, strip, 12).status() == 200
 
   // The test sends the helper's entry again, and this one's price would show an overwrite.

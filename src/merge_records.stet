@@ -1,4 +1,5 @@
 // Each merge leaves a record, with all that's needed to undo it.
+import format { Flat }
 import json { Json }
 import sql { Row }
 import server/db { Page, Tx }
@@ -11,7 +12,7 @@ import ./counting { PackSize }
 import ./entries { Entry }
 import ./fields { Paging }
 import ./packs { Pack }
-import ./prices { PrintedPrice }
+import ./prices { Price, PrintedPrice }
 
 pub fn add_routes(edit router: http.Router<Person>) { router.read("GET /merges", list_merges) }
 
@@ -38,6 +39,26 @@ fn list_merges(owner: Owner, filter: Filter, paging: Paging) -> Page<Listed> {
 
 // The label that stands for the entry's after a merge, and whether the merge added it and its pack.
 pub data Labeled { label_id: Int, label_pack_id: Int, added_label: Bool, added_pack: Bool }
+
+// The entry is as it was just before the merge, and `pack_id` and `pieces` are what the owner
+// chose. Any of the rows that it names may have been deleted since.
+pub data Record {
+  id: Int,
+  is_undone: Bool,
+  entry_id: Int,
+  entry_pack_id: Int,
+  entry_label_id: Int,
+  name: Text,
+  barcode: Barcode,
+  price: Flat<Price>,
+  helper_id: Int?,
+  added_at: Moment,
+  pack_id: Int,
+  pieces: PackSize,
+  labeled: Labeled,
+}
+
+pub Record is Row
 
 // Returns the record's id. The entry has to be there still, with its orders and listings.
 pub fn add(

@@ -45,7 +45,7 @@ fn delete_customer(writer: Writer, edit tx: Tx, id: Int) {
 // ## Regular orders
 
 // `pieces` counts those in the whole packs and the loose ones together.
-data Order is Json, Row {
+pub data Order {
   id: Int,
   customer_id: Int,
   pack_id: Int,
@@ -55,11 +55,18 @@ data Order is Json, Row {
   every_days: Int,
 }
 
+pub Order is Json
+pub Order is Row
+
 fn orders() -> sql.Rows<Order> {
   """
     select regular_order.*, packs * pack.pieces + loose_pieces as pieces
     from {access.orders()} join {access.packs()} on pack.id = regular_order.pack_id
     """
+}
+
+pub fn of_pack(edit tx: Tx, pack_id: Int) -> List<Order> {
+  tx.all<Order>("select * from {orders()} where pack_id = {pack_id} order by id")
 }
 
 data Filter is http.Query { customer_id: Int? = none, pack_id: Int? = none }

@@ -109,6 +109,9 @@ pub fn preview(entry: Entry, pack_id: Int, pieces: Int) -> Reply {
   owner().get("/entries/{entry.id}/merge?pack_id={pack_id}&pieces={pieces}")
 }
 
+pub fn undo(merge_id: Int) -> Reply { owner().post("/merges/{merge_id}/undo", "") }
+
+// This is all but the records of merges.
 pub fn whole_book() -> List<List<List<Text?>>> {
   [
     test_db.rows("select * from product order by id"),
