@@ -86,6 +86,6 @@ fn correct_label(owner: Owner, edit tx: Tx, id: Int, new: NewLabel) -> Label {
   error.found(corrected)
 }
 
-fn delete_label(owner: Owner, edit tx: Tx, id: Int) {
+pub fn delete_label(owner: Owner, edit tx: Tx, id: Int) {
   tx.must_change("delete from {access.labels_to_edit(owner)} where id = {id}")
 }

@@ -60,6 +60,11 @@ pub data Record {
 
 pub Record is Row
 
+// Returns the merges that added or reused this label.
+pub fn of_label(owner: Owner, edit tx: Tx, label_id: Int) -> List<Record> {
+  tx.all<Record>("select * from {access.merge_records(owner)} where label_id = {label_id}")
+}
+
 // Returns the record's id. The entry has to be there still, with its orders and listings.
 pub fn add(
   owner: Owner,

@@ -9,6 +9,7 @@ import server/verbs { Verbs }
 import ./access { Owner, Person }
 import ./counting { Count, PackSize }
 import ./entries { Entry }
+import ./labels { Label }
 import ./merge_records { Record }
 import ./orders { Order }
 import ./prices { Price }
@@ -34,9 +35,17 @@ fn undo_merge(owner: Owner, edit tx: Tx, id: Int) -> Undone {
 
   tx.must_change("update {access.merge_records(owner)} set is_undone = true where id = {id}")
 
-  restore_entry(owner, edit tx, merge, merge.price.value)
+  label = tx.find<Label>(access.labels(), merge.labeled.label_id)
+  restore_entry(owner, edit tx, merge, restored_price(merge, label))
   left_orders = take_back_orders(owner, edit tx, merge)
   left_listings = take_back_listings(owner, edit tx, merge)
+
+  if label is some(found)
+      and removes_label(merge, found, merge_records.of_label(owner, edit tx, found.id.value)) {
+    labels.delete_label(owner, edit tx, found.id.value)
+  }
+
+  remove_empty_packs(owner, edit tx, merge)
 
   Undone {
     entry: row.required(entries.find(edit tx, merge.entry_id)),
@@ -126,4 +135,45 @@ fn take_back_listings(owner: Owner, edit tx: Tx, merge: Record) -> List<Int> {
     """)
 
   left
+}
+
+// ## The label and the packs
+
+fn has_barcode_and_price_of(label: Label, merge: Record) -> Bool {
+  label.barcode == merge.barcode
+    and label.price.value.printed_price == merge.price.value.printed_price
+}
+
+fn is_as_added_by(label: Label, merge: Record) -> Bool {
+  merge.labeled.added_label and has_barcode_and_price_of(label, merge)
+}
+
+// The owner may have corrected the selling price on the label that was made from the entry's.
+fn restored_price(merge: Record, label: Label?) -> Price {
+  if label is some(found) and is_as_added_by(found, merge) { return found.price.value }
+  merge.price.value
+}
+
+// `users` are all the merges that added or reused the label, including this one.
+fn removes_label(merge: Record, label: Label, users: [Record]) -> Bool {
+  has_barcode_and_price_of(label, merge)
+    and users.any(user => is_as_added_by(label, user))
+    and users.all(user => user.id == merge.id or user.is_undone)
+}
+
+// Removes each pack that the merge used, if some merge added it and nothing is left on it. The
+// chosen pack was only used if there were orders to put on it.
+fn remove_empty_packs(owner: Owner, edit tx: Tx, merge: Record) {
+  tx.execute("""
+    delete from {access.packs_to_edit(owner)}
+    where (
+        id = {merge.labeled.label_pack_id}
+        or id = {merge.pack_id}
+          and exists (select 1 from {access.moved_orders(owner)} where merge_id = {merge.id}))
+      and exists (
+        select 1 from {access.merge_records(owner)} where label_pack_id = pack.id and added_pack)
+      and not exists (select 1 from {access.labels()} where label.pack_id = pack.id)
+      and not exists (select 1 from {access.listings()} where listing.pack_id = pack.id)
+      and not exists (select 1 from {access.orders()} where regular_order.pack_id = pack.id)
+    """)
 }

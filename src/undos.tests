@@ -1,7 +1,8 @@
 import keys
 import tasks
 import server/scenarios { Reply, TestClient, kill, start }
-import ./shop { add_order, merge, owner, undo, whole_book, with_server }
+import ./prices { Rupees }
+import ./shop { add_entry, add_order, label_body, merge, owner, undo, whole_book, with_server }
 
 with scenarios, Keys, keys.KeyChecks = shop.secrets()
 
@@ -156,5 +157,197 @@ test "only the owner undoes a merge, and only once" {
     expect statuses.sorted() == [200, 409]
     expect owner().get("/entries").int_at("items.size") == 1
     expect owner().get("/merges").json_at("items.0.is_undone") == "true"
+  })
+}
+
+// ## The label and the packs
+
+// Returns the product, pack size, printed price and selling price of each of a scan's choices.
+fn choices(barcode: Str) -> List<Text> {
+  scanned = owner().get("/scan?barcode={barcode}")
+  count = scanned.int_at("choices.size")
+  expect scanned.json_at("must_choose") == "{count > 1}"
+  List.filled_by(count, i => {
+    fields = ["product_id", "pieces", "printed_price", "selling_price"]
+    fields.map(field => scanned.json_at("choices.{i}.{field}")).join(" ")
+  })
+}
+
+// Returns the sizes of Shampoo's packs.
+fn sizes() -> List<Int> {
+  shown = owner().get("/products/{shampoo}")
+  List.filled_by(shown.int_at("packs.size"), i => shown.int_at("packs.{i}.pieces"))
+}
+
+fn correct_label(merged: Reply, body: Str) {
+  expect owner().put("/labels/{merged.int_at("label.id")}", body).status() == 200
+}
+
+fn all_that_can_be_read() -> List<Text> {
+  [
+    "/products",
+    "/products/{shampoo}",
+    "/products/{blue.id}",
+    "/entries",
+    "/orders",
+    "/listings",
+    "/scan?barcode=111",
+    "/scan?barcode=222",
+    "/scan?barcode=333",
+  ].map(path => owner().get(path).body)
+}
+
+test "a strip that was merged as one piece is taken back, and merged again as 24" {
+  with_book(_ => {
+    (rows, replies) = (whole_book(), all_that_can_be_read())
+    first = merge(blue, single, 1).int_at("merge_id")
+    listed = owner().get("/merges?barcode=333")
+    expect listed.int_at("items.size") == 1 and listed.int_at("items.0.id") == first
+    expect listed.int_at("items.0.pieces") == 1 and listed.json_at("items.0.is_undone") == "false"
+    expect owner().get("/merges?barcode=111").int_at("items.size") == 0
+
+    undone = undo(first)
+    expect undone.int_at("entry.id") == blue.id and ids(undone) == [[1], [1], [], []]
+    expect undone.int_at("orders.0.packs") == 2 and undone.int_at("listings.0.packs") == 10
+    expect whole_book() == rows and all_that_can_be_read() == replies
+
+    expect merge(blue, single, 24).status() == 200 and all_orders() == [(1, single, 48)]
+    both = owner().get("/merges")
+    expect both.int_at("items.size") == 2
+    expect both.json_at("items.0.is_undone") == "true"
+      and both.json_at("items.1.is_undone") == "false"
+
+    again = undo(first)
+    expect again.status() == 409 and again.text_at("code") == "already_undone"
+    expect all_orders() == [(1, single, 48)]
+  })
+}
+
+test "an undo keeps an order's new days, a listing's new cost and the label's new selling price" {
+  with_book(raju => {
+    merged = merge(blue, strip, 15)
+    expect merged.json_at("orders") == `[{"id":1,"packs":2,"loose_pieces":6,"pieces":30}]`
+    expect raju.put("/orders/1", shop.order_body(shah, strip, 2, 6, every_days: 14)).status() == 200
+    cheaper = shop.listing_body(mehta, merged.int_at("label.pack_id"), 10, 380)
+    expect owner().put("/listings/1", cheaper).status() == 200
+    correct_label(merged, label_body("333", 48, 45))
+
+    undone = undo(1)
+    expect undone.json_at("orders")
+      == `[{"id":1,"customer_id":1,"pack_id":3,"packs":2,"loose_pieces":0,"pieces":2,"every_days":14}]`
+    expect undone.json_at("listings")
+      == `[{"id":1,"supplier_id":1,"pack_id":3,"packs":10,"pieces":10,"cost":380.00}]`
+    expect choices("333") == ["2 1 48.00 45.00"] and sizes() == [1, 12]
+  })
+}
+
+test "a label that two merges share stays until both are undone" {
+  (one, other, waiting) = each((1, 2, "2 1 48.00 48.00"), (2, 1, "3 1 48.00 40.00"))
+  with_book(_ => {
+    second = add_entry("333", 48, 40)
+    expect merge(blue, single, 24).status() == 200 and merge(second, single, 24).status() == 200
+
+    expect undo(one).status() == 200 and choices("333") == ["1 24 48.00 48.00", waiting]
+    expect undo(other).status() == 200 and choices("333") == ["2 1 48.00 48.00", "3 1 48.00 40.00"]
+    expect sizes() == [1, 12]
+  })
+}
+
+test "a shared label's new selling price goes only to the entry that it was made from" {
+  with_book(_ => {
+    merged = merge(blue, single, 24)
+    expect merge(add_entry("333", 48, 40), single, 24).status() == 200
+    correct_label(merged, label_body("333", 48, 45))
+    expect undo(1).json_at("entry.selling_price") == "45.00"
+    expect undo(2).json_at("entry.selling_price") == "40.00"
+  })
+}
+
+test "the owner's own label stays, and the entry gets its own selling price back" {
+  with_book(_ => {
+    merged = merge(add_entry("222", 30, 5), strip, 12)
+    expect undo(merged.int_at("merge_id")).status() == 200
+    expect choices("222") == ["1 12 30.00 28.00", "3 1 30.00 5.00"]
+  })
+}
+
+test "a label whose printed price has been corrected stays, with its pack" {
+  with_book(_ => {
+    correct_label(merge(blue, single, 24), label_body("333", 50, 50))
+    expect ids(undo(1)) == [[1], [1], [], []] and sizes() == [1, 12, 24]
+    expect choices("333") == ["1 24 50.00 50.00", "2 1 48.00 48.00"]
+  })
+}
+
+test "a label whose barcode has been corrected stays, and keeps its selling price to itself" {
+  with_book(_ => {
+    correct_label(merge(blue, single, 24), label_body("334", 48, 45))
+    expect undo(1).status() == 200
+    expect choices("334") == ["1 24 48.00 45.00"] and choices("333") == ["2 1 48.00 48.00"]
+  })
+}
+
+// If it's corrected back, it's as it was added, but the entry at 50 wouldn't offer its price.
+test "a corrected label isn't removed by the undo of a merge that reused it" {
+  (printed, stays) = each((Rupees(50), "1 24 50.00 45.00"), (Rupees(48), "1 24 48.00 45.00"))
+  with_book(_ => {
+    merged = merge(blue, single, 24)
+    correct_label(merged, label_body("333", 50, 45))
+    expect merge(add_entry("333", 50), single, 24).json_at("label.id") == merged.json_at("label.id")
+    expect undo(1).status() == 200
+
+    correct_label(merged, label_body("333", printed, 45))
+    expect undo(2).status() == 200
+    expect choices("333") == [stays, "2 1 48.00 48.00", "3 1 50.00 50.00"]
+  })
+}
+
+test "a label or a pack that the owner deleted and added again is her own" {
+  with_book(_ => {
+    merged = merge(add_entry("444", 48), single, 24)
+    expect owner().delete("/packs/{merged.int_at("label.pack_id")}").status() == 204
+    own = shop.add_pack(shampoo, 24)
+    label = shop.add_label(own, "444", 48, 45)
+    expect undo(1).status() == 200 and choices("444") == ["1 24 48.00 45.00", "3 1 48.00 48.00"]
+
+    expect owner().delete("/labels/{label}").status() == 204
+    expect merge(blue, own, 24).status() == 200 and undo(2).status() == 200
+    expect choices("333") == ["2 1 48.00 48.00"] and sizes() == [1, 12, 24]
+  })
+}
+
+test "a pack that a merge added stays while anything is on it" {
+  kind = each("label", "listing", "order")
+  with_book(_ => {
+    added = merge(blue, single, 24).int_at("label.pack_id")
+    _ = match kind {
+      "label" => shop.add_label(added, "444", 50, 50)
+      "listing" => shop.add_listing(mehta, added, 1, 40)
+      else => add_order(shah, added, 1)
+    }
+
+    expect undo(1).status() == 200 and sizes() == [1, 12, 24]
+  })
+}
+
+test "a pack that one merge added goes with the last of another's orders" {
+  with_book(_ => {
+    added = merge(add_entry("444", 24), single, 24).int_at("label.pack_id")
+    expect merge(blue, added, 48).status() == 200
+    expect undo(1).status() == 200 and sizes() == [1, 12, 24, 48]
+    expect undo(2).status() == 200 and sizes() == [1, 12]
+  })
+}
+
+test "an empty pack that a merge added goes only with the undo of one that put something on it" {
+  with_book(_ => {
+    first = merge(add_entry("444", 24), single, 24)
+    added = first.int_at("label.pack_id")
+    expect owner().delete("/labels/{first.int_at("label.id")}").status() == 204
+
+    expect merge(add_entry("555", 48), added, 48).status() == 200
+    expect undo(2).status() == 200 and sizes() == [1, 12, 24]
+    expect merge(blue, single, 24).status() == 200
+    expect undo(3).status() == 200 and sizes() == [1, 12]
   })
 }
