@@ -52,19 +52,55 @@ type Few = Int where 1 <= it <= 12
 type Counts = List<Few> where it.size <= 3
 type Age = oldest | newest
 
+// One of the merges so far, counting round from the first.
+type Pick = Int where 0 <= it <= 5
+
+// What somebody does to a merge's label, or to the first order and listing that it moved.
+type Correction = recount | change_terms | delete_both | relabel(Tag) | delete_label
+
 type Step =
   | enter(Tag, Counts)      // It gets an order and a listing for each count.
   | stock(Shelf, Tag, Few)  // A real pack gets a label, an order and a listing.
   | merge(Age, Holds, Shelf)
+  | correct(Pick, Correction)
+  | undo(Pick)
   | toggle_seal(Shelf)
   | crash
 
 type Steps = List<Step> where it.size <= 14
+type Corrections = List<(Pick, Correction)> where it.size <= 5
 
 // An entry is a product too, until it's merged.
-data ModelLabel { product_id: Int, pieces: Int, tag: Tag }
-data ModelOrder { customer_id: Int, pack_id: Int, pieces: Int, every_days: Int }
-data ModelListing { supplier_id: Int, product_id: Int, pieces: Int, cost: Rupees }
+// Only a real pack's label has an id here, and only one that a merge added has `added_with`.
+data ModelLabel { product_id: Int, pieces: Int, tag: Tag, id: Int? = none, added_with: Tag? = none }
+data ModelOrder { id: Int, customer_id: Int, pack_id: Int, pieces: Int, every_days: Int }
+
+data ModelListing {
+  id: Int,
+  supplier_id: Int,
+  product_id: Int,
+  pack_id: Int,
+  pieces: Int,
+  cost: Rupees,
+}
+
+data ModelPack { id: Int, product_id: Int, pieces: Int }
+
+// `moved` has the entry's orders, which are numbered alike with its listings.
+data ModelMerge {
+  id: Int,
+  entry: Entry,
+  tag: Tag,
+  shelf: Shelf,
+  each: Int,
+  label_id: Int,
+  label_pack_id: Int,
+  added_label: Bool,
+  moved: List<ModelOrder>,
+  is_undone: Bool = false,
+}
+
+fn Tag.reads_like(self, other: Tag) -> Bool { @code == other.code and @printed == other.printed }
 
 data Model {
   shelf_ids: List<Int>,
@@ -73,6 +109,9 @@ data Model {
   labels: List<ModelLabel> = [],
   orders: List<ModelOrder> = [],
   listings: List<ModelListing> = [],
+  last_number: Int = 0,
+  added_packs: List<ModelPack> = [],
+  merges: List<ModelMerge> = [],
 }
 
 // Returns false if the pack has that barcode and printed price already.
@@ -87,12 +126,13 @@ fn Model.add_label(edit self, new: ModelLabel) -> Bool {
 }
 
 fn Model.order_and_list(edit self, product_id: Int, pack_id: Int, pack_size: Int, packs: Int) {
-  (number, pieces) = (@orders.size + 1, packs * pack_size)
+  @last_number += 1
+  (number, pieces) = (@last_number, packs * pack_size)
   (customer_id, supplier_id, cost) = (1 + number % 3, 1 + number % 2, Rupees(number) + 99.99)
   _ = shop.add_order(customer_id, pack_id, packs, every_days: number)
   _ = shop.add_listing(supplier_id, pack_id, packs, cost)
-  @orders.push(ModelOrder { customer_id, pack_id, pieces, every_days: number })
-  @listings.push(ModelListing { supplier_id, product_id, pieces, cost })
+  @orders.push(ModelOrder { id: number, customer_id, pack_id, pieces, every_days: number })
+  @listings.push(ModelListing { id: number, supplier_id, product_id, pack_id, pieces, cost })
 }
 
 fn Model.enter(edit self, helper: TestClient, tag: Tag, counts: [Few]) {
@@ -106,9 +146,11 @@ fn Model.enter(edit self, helper: TestClient, tag: Tag, counts: [Few]) {
 
 fn Model.stock(edit self, shelf: Shelf, tag: Tag, count: Int) {
   pack_id = @shelf_ids[Int(shelf)]
-  is_new = @add_label(ModelLabel { product_id: shelf.product_id, pieces: shelf.pieces, tag })
   body = shop.label_body(tag.code.name, tag.printed_price(), tag.selling_price())
-  expect owner().post("/packs/{pack_id}/labels", body).status() == if is_new { 201 } else { 409 }
+  added = owner().post("/packs/{pack_id}/labels", body)
+  id = if added.status() == 201 { some(added.int_at("id")) } else { none }
+  is_new = @add_label(ModelLabel { product_id: shelf.product_id, pieces: shelf.pieces, tag, id })
+  expect added.status() == if is_new { 201 } else { 409 }
   @order_and_list(shelf.product_id, pack_id, shelf.pieces, count)
 }
 
@@ -135,6 +177,12 @@ fn Model.merge(edit self, age: Age, each: Int, shelf: Shelf) {
 
   expect merged.status() == 200
   _ = @waiting.remove(position)
+  (label_id, label_pack_id) = (merged.int_at("label.id"), merged.int_at("label.pack_id"))
+  if not @sizes(shelf.product_id).has(each) {
+    @added_packs.push(ModelPack { id: label_pack_id, product_id: shelf.product_id, pieces: each })
+  }
+
+  moved = @orders.filter(order => order.pack_id == entry.pack_id)
   for edit order in @orders {
     if order.pack_id != entry.pack_id { continue }
     order.pack_id = pack_id
@@ -144,12 +192,194 @@ fn Model.merge(edit self, age: Age, each: Int, shelf: Shelf) {
   for edit listing in @listings {
     if listing.product_id != entry.id { continue }
     listing.product_id = shelf.product_id
+    listing.pack_id = label_pack_id
     listing.pieces *= each
   }
 
   at = @labels.find_where(label => label.product_id == entry.id) else panic("an entry has a label")
   tag = @labels.remove(at).tag
-  _ = @add_label(ModelLabel { product_id: shelf.product_id, pieces: each, tag })
+  added_label = @add_label(ModelLabel {
+    product_id: shelf.product_id,
+    pieces: each,
+    tag,
+    id: label_id,
+    added_with: tag,
+  })
+
+  id = merged.int_at("merge_id")
+  @merges.push(ModelMerge {
+    id,
+    entry,
+    tag,
+    shelf,
+    each,
+    label_id,
+    label_pack_id,
+    added_label,
+    moved,
+  })
+}
+
+fn Model.sizes(self, product_id: Int) -> List<Int> {
+  shelved = Shelf.all.filter(shelf => shelf.product_id == product_id).map(shelf => shelf.pieces)
+  added = @added_packs.filter(pack => pack.product_id == product_id).map(pack => pack.pieces)
+  (shelved + added).sorted()
+}
+
+fn Model.correct(edit self, pick: Int, correction: Correction) {
+  if @merges.is_empty() { return }
+  merge = copy @merges[pick % @merges.size]
+  match correction {
+    :relabel(tag) => @relabel(merge.label_id, tag)
+    :delete_label => {
+      _ = owner().delete("/labels/{merge.label_id}")
+      @labels.retain(label => label.id != merge.label_id)
+    }
+    :delete_both => {
+      id = merge.moved.first()?.id else return
+      _ = (owner().delete("/orders/{id}"), owner().delete("/listings/{id}"))
+      @orders.retain(order => order.id != id)
+      @listings.retain(listing => listing.id != id)
+    }
+    :recount => @rewrite(merge, extra_packs: 1)
+    :change_terms => @rewrite(merge, extra_packs: 0)
+  }
+}
+
+fn Model.relabel(edit self, id: Int, tag: Tag) {
+  at = @labels.find_where(label => label.id == id) else return
+  place = (@labels[at].product_id, @labels[at].pieces)
+  is_taken = @labels.any(label => {
+    label.id != id and (label.product_id, label.pieces) == place and label.tag.reads_like(tag)
+  })
+
+  body = shop.label_body(tag.code.name, tag.printed_price(), tag.selling_price())
+  expect owner().put("/labels/{id}", body).status() == if is_taken { 409 } else { 200 }
+  if not is_taken { @labels[at].tag = tag }
+}
+
+// Gives the order other days and the listing another cost, if they're where the merge put them.
+fn Model.rewrite(edit self, merge: ModelMerge, extra_packs: Int) {
+  id = merge.moved.first()?.id else return
+  (pack_id, size) = (@shelf_ids[Int(merge.shelf)], merge.shelf.pieces)
+  if edit @orders.first_where(order => order.id == id and order.pack_id == pack_id) is some(order)
+      and order.pieces / size + extra_packs <= 1_000_000 {
+    order.pieces += extra_packs * size
+    order.every_days += 100
+    body = shop.order_body(
+      order.customer_id,
+      pack_id,
+      order.pieces / size,
+      order.pieces % size,
+      order.every_days,
+    )
+    expect owner().put("/orders/{id}", body).status() == 200
+  }
+
+  if edit @listings.first_where(lot => lot.id == id and lot.pack_id == merge.label_pack_id)
+      is some(lot) {
+    lot.pieces += extra_packs * merge.each
+    lot.cost += 100
+    body = shop.listing_body(lot.supplier_id, lot.pack_id, lot.pieces / merge.each, lot.cost)
+    expect owner().put("/listings/{id}", body).status() == 200
+  }
+}
+
+fn Model.undo(edit self, pick: Int) {
+  if @merges.is_empty() { return }
+  at = pick % @merges.size
+  merge = copy @merges[at]
+  undone = undo_without_harm(merge)
+  if merge.is_undone {
+    expect undone.status() == 409 and undone.text_at("code") == "already_undone"
+    return
+  }
+
+  @merges[at].is_undone = true
+  @waiting.push(merge.entry)
+  @waiting.sort_by(entry => entry.id)
+  @take_back(merge, undone)
+  @take_label_back(merge)
+
+  // The model's orders only go to packs that the shop started with.
+  if @added_packs.find_where(pack => pack.id == merge.label_pack_id) is some(position)
+      and not @labels.any(
+        label => (label.product_id, label.pieces) == (merge.shelf.product_id, merge.each)
+      )
+      and not @listings.any(listing => listing.pack_id == merge.label_pack_id) {
+    _ = @added_packs.remove(position)
+  }
+}
+
+fn Model.take_back(edit self, merge: ModelMerge, undone: Reply) {
+  var orders = List<Int>(), listings = List<Int>()
+  var left_orders = List<Int>(), left_listings = List<Int>()
+  for was in merge.moved {
+    if edit @orders.first_where(order => order.id == was.id) is some(order) {
+      if order.pack_id == @shelf_ids[Int(merge.shelf)] and order.pieces == was.pieces * merge.each {
+        order.pack_id = was.pack_id
+        order.pieces = was.pieces
+        orders.push(was.id)
+      } else {
+        left_orders.push(was.id)
+      }
+    }
+
+    if edit @listings.first_where(lot => lot.id == was.id) is some(lot) {
+      if lot.pack_id == merge.label_pack_id and lot.pieces == was.pieces * merge.each {
+        lot.product_id = merge.entry.id
+        lot.pack_id = was.pack_id
+        lot.pieces = was.pieces
+        listings.push(was.id)
+      } else {
+        left_listings.push(was.id)
+      }
+    }
+  }
+
+  expect shop.ids(undone) == [orders, listings, left_orders, left_listings]
+}
+
+fn Model.take_label_back(edit self, merge: ModelMerge) {
+  var tag = merge.tag
+  if @labels.find_where(label => label.id == merge.label_id) is some(at)
+      and @labels[at].added_with is some(original)
+      and @labels[at].tag.reads_like(original) {
+    if merge.added_label { tag.discount = @labels[at].tag.discount }
+    is_needed = @merges.any(other => other.label_id == merge.label_id and not other.is_undone)
+    if original.reads_like(merge.tag) and not is_needed { _ = @labels.remove(at) }
+  }
+
+  expect @add_label(ModelLabel { product_id: merge.entry.id, pieces: 1, tag })
+}
+
+fn offered_prices() -> List<Text> {
+  Code.all.flat_map(code => {
+    scanned = owner().get("/scan?barcode={code.name}")
+    if scanned.status() == 404 { return List<Text>() }
+    lines(scanned, "choices", ["printed_price"]).map(price => "{code.name} {price}")
+  })
+}
+
+// Whatever the rules make of it, an undo loses no order, listing or printed price, and changes no
+// order or listing that its merge didn't move.
+fn undo_without_harm(merge: ModelMerge) -> Reply {
+  (before, prices) = (orders_and_listings(), offered_prices())
+  undone = shop.undo(merge.id)
+  (after, still_offered) = (orders_and_listings(), offered_prices())
+
+  expect prices.all(price => still_offered.has(price))
+  expect after.map(row => row[0]) == before.map(row => row[0])
+  for i, row in after {
+    if not merge.moved.any(was => row[0] == "{was.id}") { expect row == before[i] }
+  }
+
+  undone
+}
+
+fn orders_and_listings() -> List<List<Text?>> {
+  test_db.rows("select * from regular_order order by id")
+    + test_db.rows("select * from listing order by id")
 }
 
 fn Model.toggle_seal(edit self, shelf: Shelf) {
@@ -213,6 +443,14 @@ fn Model.compare(self) {
     == @orders.map(o => "{o.customer_id} {o.pack_id} {o.pieces} {o.every_days}")
   expect lines(owner().get("/listings"), "items", ["supplier_id", "pieces", "cost"])
     == @listings.map(listing => "{listing.supplier_id} {listing.pieces} {listing.cost}")
+  expect lines(owner().get("/merges"), "items", [
+    "id", "entry_id", "pack_id", "pieces", "is_undone",
+  ]) == @merges.map(m => "{m.id} {m.entry.id} {@shelf_ids[Int(m.shelf)]} {m.each} {m.is_undone}")
+  for product_id in [1, 2] {
+    expect lines(owner().get("/products/{product_id}"), "packs", ["pieces"])
+      == @sizes(product_id).map(size => "{size}")
+  }
+
   for code in Code.all { @compare_scan(code) }
 }
 
@@ -236,7 +474,11 @@ fn Model.compare_scan(self, code: Code) {
   expect lines(scanned, "suppliers", ["product_id", "listing.cost"]).sorted() == sources.sorted()
 }
 
-test "the server agrees with a book that's kept in pieces" (steps: Steps) {
+test "the server agrees with a book that's kept in pieces" (
+  steps: Steps,
+  corrections: Corrections,
+  first_undone: Pick,
+) {
   set_time_limit(5m)
   with_server(() => {
     raju = shop.add_helper("Raju")
@@ -255,6 +497,8 @@ test "the server agrees with a book that's kept in pieces" (steps: Steps) {
         :enter(tag, counts) => model.enter(raju, tag, counts)
         :stock(shelf, tag, count) => model.stock(shelf, tag, count)
         :merge(age, holds, shelf) => model.merge(age, holds.pieces, shelf)
+        :correct(pick, correction) => model.correct(pick, correction)
+        :undo(pick) => model.undo(pick)
         :toggle_seal(shelf) => model.toggle_seal(shelf)
         :crash => {
           kill()
@@ -268,9 +512,22 @@ test "the server agrees with a book that's kept in pieces" (steps: Steps) {
     // This repeats the first entry's label at another selling price, which drawn steps seldom do.
     model.enter(raju, Tag { code: :first, printed: :old_price, discount: 2 }, [])
 
+    // These two share a label that a merge adds, on a pack that a merge adds.
+    for discount in [0, 1] {
+      model.enter(raju, Tag { code: :second, printed: :new_price, discount }, [3])
+      model.merge(:newest, 6, :single)
+    }
+
     // No run ends without merging what it entered. Any count fits single pieces.
     while not model.waiting.is_empty() {
       model.merge(:oldest, 12, :single)
+      model.compare()
+    }
+
+    // Nor does one end without undoing every merge, after some more corrections.
+    for (pick, correction) in corrections { model.correct(pick, correction) }
+    for i in 0..model.merges.size {
+      model.undo(first_undone + i)
       model.compare()
     }
   })

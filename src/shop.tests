@@ -111,6 +111,16 @@ pub fn preview(entry: Entry, pack_id: Int, pieces: Int) -> Reply {
 
 pub fn undo(merge_id: Int) -> Reply { owner().post("/merges/{merge_id}/undo", "") }
 
+// Returns the ids in an undo's `orders`, `listings`, `left_orders` and `left_listings`.
+pub fn ids(undone: Reply) -> List<List<Int>> {
+  [("orders", ".id"), ("listings", ".id"), ("left_orders", ""), ("left_listings", "")].map(
+    ((list, field)) => List.filled_by(
+      undone.int_at("{list}.size"),
+      i => undone.int_at("{list}.{i}{field}"),
+    )
+  )
+}
+
 // This is all but the records of merges.
 pub fn whole_book() -> List<List<List<Text?>>> {
   [

@@ -2,7 +2,7 @@ import keys
 import tasks
 import server/scenarios { Reply, TestClient, kill, start }
 import ./prices { Rupees }
-import ./shop { add_entry, add_order, label_body, merge, owner, undo, whole_book, with_server }
+import ./shop { add_entry, add_order, ids, label_body, merge, owner, undo, whole_book, with_server }
 
 with scenarios, Keys, keys.KeyChecks = shop.secrets()
 
@@ -29,16 +29,6 @@ fn with_book(scene: fn(TestClient)) {
     _ = add_order(shop.add_customer("Mrs Shah"), blue.pack_id, 2)
     scene(raju)
   })
-}
-
-// Returns the ids in an undo's `orders`, `listings`, `left_orders` and `left_listings`.
-fn ids(undone: Reply) -> List<List<Int>> {
-  [("orders", ".id"), ("listings", ".id"), ("left_orders", ""), ("left_listings", "")].map(
-    ((list, field)) => List.filled_by(
-      undone.int_at("{list}.size"),
-      i => undone.int_at("{list}.{i}{field}"),
-    )
-  )
 }
 
 // Returns each order's id, pack and whole packs.
@@ -349,5 +339,47 @@ test "an empty pack that a merge added goes only with the undo of one that put s
     expect undo(2).status() == 200 and sizes() == [1, 12, 24]
     expect merge(blue, single, 24).status() == 200
     expect undo(3).status() == 200 and sizes() == [1, 12]
+  })
+}
+
+// ## Any merges, undone in any order
+
+type Few = Int where 0 <= it <= 3
+
+// There are few barcodes, prices and sizes, so that merges often share a label or a pack. `into`
+// counts back from the largest of Shampoo's packs, which is usually one that a merge has added.
+data Drawn { is_known: Bool, discount: Few, count: Few, into: Few, size: Few, undone_at: Few }
+type DrawnMerges = List<Drawn> where it.size <= 5
+
+test "undoing merges in any order leaves every row of the book as it was" (drawn: DrawnMerges) {
+  set_time_limit(5m)
+  with_book(_ => {
+    entries = drawn.map(one => {
+      entry = add_entry(if one.is_known { "222" } else { "333" }, 30, Rupees(30 - one.discount))
+      if one.count > 0 {
+        _ = (
+          add_order(shah, entry.pack_id, one.count),
+          shop.add_listing(mehta, entry.pack_id, 9, 200),
+        )
+      }
+
+      entry
+    })
+
+    before = whole_book()
+    var made: List<(Int, Int)> = [(2, merge(blue, single, 24).int_at("merge_id"))]
+    for i, one in drawn {
+      shown = owner().get("/products/{shampoo}")
+      pack_id = shown.int_at("packs.{max(shown.int_at("packs.size") - 1 - one.into, 0)}.id")
+      merged = merge(entries[i], pack_id, [24, 48, 12, 15][one.size])
+      if merged.status() == 200 {
+        made.push((one.undone_at, merged.int_at("merge_id")))
+      } else {
+        expect merged.text_at("code") == "fraction_of_sealed_pack"
+      }
+    }
+
+    for (_, id) in made.sorted_by(((at, later)) => (at, -later)) { expect undo(id).status() == 200 }
+    expect whole_book() == before
   })
 }
