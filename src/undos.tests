@@ -383,3 +383,76 @@ test "undoing merges in any order leaves every row of the book as it was" (drawn
     expect whole_book() == before
   })
 }
+
+// ## Races and failures
+
+test "two merges that share a label and a pack can be undone at once" {
+  with_book(_ => {
+    second = add_entry("333", 48, 40)
+    before = whole_book()
+    expect merge(blue, single, 24).status() == 200 and merge(second, single, 24).status() == 200
+    expect simulate(only: [], () => tasks.map_index(2, i => undo(1 + i).status())) == [200, 200]
+    expect whole_book() == before
+  })
+}
+
+test "an undo doesn't take away the label that another merge is reusing just then" {
+  with_book(_ => {
+    second = add_entry("333", 48)
+    expect merge(blue, single, 24).status() == 200
+    statuses = simulate(only: [], () => tasks.map_index(2, i => {
+      if i == 0 { undo(1).status() } else { merge(second, single, 24).status() }
+    }))
+
+    expect statuses == [200, 200] and choices("333") == ["1 24 48.00 48.00", "2 1 48.00 48.00"]
+  })
+}
+
+test "a correction that races an undo is never overwritten" {
+  with_book(raju => {
+    label = merge(blue, single, 24).int_at("label.id")
+    statuses = simulate(only: [], () => tasks.map_index(3, i => match i {
+      0 => undo(1).status()
+      1 => raju.put("/orders/1", shop.order_body(shah, single, 72)).status()
+      else => owner().put("/labels/{label}", label_body("333", 48, 45)).status()
+    }))
+
+    expect statuses is [200, 200, 200 | 404] and all_orders() == [(1, single, 72)]
+    expect choices("333")
+      == [if statuses[2] == 200 { "2 1 48.00 45.00" } else { "2 1 48.00 48.00" }]
+  })
+}
+
+test "what's added to a pack just as an undo would remove it is kept, or else turned away" {
+  is_order = each(true, false)
+  with_book(raju => {
+    added = merge(blue, single, 24).int_at("label.pack_id")
+    statuses = simulate(only: [], () => tasks.map_index(2, i => {
+      if i == 0 { return undo(1).status() }
+      if is_order {
+        return raju.post("/orders", shop.order_body(shah, added, 1)).status()
+      }
+
+      owner().post("/packs/{added}/labels", label_body("444", 50, 50)).status()
+    }))
+
+    expect statuses is [200, 201 | 404] and sizes().has(24) == (statuses[1] == 201)
+    is_saved = all_orders().size == 2 or owner().get("/scan?barcode=444").status() == 200
+    expect is_saved == (statuses[1] == 201)
+  })
+}
+
+test "whatever fails, an undo happens whole or not at all, and a retry gets its answer" {
+  set_time_limit(5m)
+  with_book(_ => {
+    before = whole_book()
+    expect merge(blue, single, 24).status() == 200
+    merged = whole_book()
+    retrying = owner().with_header("idempotency-key", "k")
+
+    _ = simulate(() => retrying.post("/merges/1/undo", ""))
+    expect whole_book() == before or whole_book() == merged
+    expect ids(retrying.post("/merges/1/undo", "")) == [[1], [1], [], []]
+    expect whole_book() == before
+  })
+}

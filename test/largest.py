@@ -1,5 +1,5 @@
 #!/usr/bin/env python3
-"""Runs the built server on the largest values, and on a merge that races many helpers' orders."""
+"""Runs the built server on the largest values, and on a merge and an undo that race helpers' orders."""
 import http.client
 import json
 import os
@@ -68,13 +68,18 @@ def largest_values():
     shown = ok("GET", f"/entries/{entry['id']}/merge?pack_id={crate}&pieces={million}")
     assert shown["label"] == dict(barcode=barcode, printed_price=crore, selling_price=crore, is_new=True)
     assert shown["listings"][0]["pieces"] == shown["orders"][0]["pieces"] == 10**12
-    add(f"/entries/{entry['id']}/merge", pack_id=crate, pieces=million)
+    merged = add(f"/entries/{entry['id']}/merge", pack_id=crate, pieces=million)
 
     assert [saved["pieces"] for saved in all_pages(f"/orders?pack_id={crate}")] == [10**12]
     ok("PUT", f"/orders/{order_id}", dict(order, pack_id=crate))
     scanned = ok("GET", f"/scan?barcode={barcode}")
     assert scanned["choices"][0]["selling_price"] == crore
     assert scanned["suppliers"][0]["listing"]["pieces"] == 10**12
+
+    assert [listed["name"] for listed in all_pages(f"/merges?barcode={barcode}")] == [name]
+    undone = ok("POST", f"/merges/{merged['merge_id']}/undo")
+    assert undone["entry"] == entry
+    assert undone["orders"][0]["packs"] == undone["listings"][0]["packs"] == million
 
 
 def much_reused_barcode():
@@ -130,6 +135,39 @@ def merge_among_orders():
     orders = all_pages(f"/orders?pack_id={box}")
     assert len(expected) >= ORDERS
     assert {order["id"]: order["packs"] * 50 + order["loose_pieces"] for order in orders} == expected
+    return merged, box, customer
+
+
+def undo_among_orders(merged, box, customer):
+    taken, busy, is_over = [], threading.Event(), threading.Event()
+
+    # Each helper keeps taking orders for the pack that the merge's orders are on.
+    def take_orders():
+        try:
+            while not is_over.is_set():
+                taken.append(add("/orders", customer_id=customer, pack_id=box, packs=1, every_days=7)["id"])
+                busy.set()
+        finally:
+            busy.set()
+
+    with ThreadPoolExecutor(4) as pool:
+        helpers = [pool.submit(take_orders) for _ in range(4)]
+        try:
+            busy.wait()
+            started = time.monotonic()
+            undone = ok("POST", f"/merges/{merged['merge_id']}/undo")
+            print(f"took back {len(undone['orders'])} orders in {time.monotonic() - started:.2f} s")
+        finally:
+            is_over.set()
+        for helper in helpers:
+            helper.result()
+
+    for kind in "orders", "listings":
+        assert undone[f"left_{kind}"] == []
+        assert [(row["id"], row["packs"] * 12) for row in undone[kind]] == [
+            (row["id"], row["pieces"]) for row in merged[kind]
+        ]
+    assert [order["id"] for order in all_pages(f"/orders?pack_id={box}")] == sorted(taken)
 
 
 with open("server.log", "w") as log:
@@ -138,7 +176,7 @@ try:
     wait_until_up(server)
     largest_values()
     much_reused_barcode()
-    merge_among_orders()
+    undo_among_orders(*merge_among_orders())
 finally:
     server.terminate()
     server.wait()
