@@ -130,6 +130,7 @@ pub Migrations is db.Schema {
       "alter table label validate constraint short_barcode_is_unpadded",
     ),
     // These have no foreign keys into the book, since a record never stops anything being deleted.
+    // One from a moved row to its record, which is never deleted, would only slow a large merge.
     db.step(
       "create_merge_records",
       """
@@ -157,12 +158,12 @@ pub Migrations is db.Schema {
         create index merge_by_label on merge_record (label_id);
         create index merge_by_added_pack on merge_record (label_pack_id) where added_pack;
         create table moved_order (
-          merge_id bigint not null references merge_record,
+          merge_id bigint not null,
           order_id bigint not null,
           old_packs bigint not null,
           primary key (merge_id, order_id));
         create table moved_listing (
-          merge_id bigint not null references merge_record,
+          merge_id bigint not null,
           listing_id bigint not null,
           old_packs bigint not null,
           primary key (merge_id, listing_id))
