@@ -146,6 +146,21 @@ fn merge(owner: Owner, edit tx: Tx, id: Int, wanted: Wanted) -> Merged {
     }
   }
 
+  // It's recorded as she asked for it, while the orders and listings are still the entry's.
+  claim if succeeds {
+    any entries.find(_, entry_id) returned some(found) {
+      any packs.get(_, pack_id) returned chosen {
+        entry_id == id
+          and pack_id == wanted.pack_id
+          and merge_records.add(_, _, found, chosen, wanted.pieces, _) returned _
+      }
+    }
+  }
+
+  claim before merge_records.add {
+    save_orders never called and suppliers.move_listings never called
+  }
+
   Plan { entry, into, orders } = plan(edit tx, id, wanted)
   merge_checks.begin(edit tx, entry.pack_id, wanted.pack_id, wanted.pieces)
 

@@ -28,6 +28,18 @@ data Undone is Json {
 }
 
 fn undo_merge(owner: Owner, edit tx: Tx, id: Int) -> Undone {
+  // A label is only deleted once the entry is back with its barcode and printed price, so a scan
+  // never loses a price.
+  claim before labels.delete_label(_, _, deleted) {
+    any Tx.find<Label>(_, _, _) returned some(found) {
+      any restore_entry(_, _, record, price) returned _ {
+        found.id.value == deleted
+          and record.barcode == found.barcode
+          and price.printed_price == found.price.value.printed_price
+      }
+    }
+  }
+
   merge = error.found(tx.find_for_update<Record>(access.merge_records(owner), id))
   if merge.is_undone {
     fail error.conflict("that merge has been undone", code: "already_undone")
@@ -81,8 +93,17 @@ fn restore_entry(owner: Owner, edit tx: Tx, merge: Record, price: Price) {
 // An order or a listing that a merge moved, as it is now. It was for `old_packs` of the entry.
 data Moved is Row { id: Int, pack_id: Int, pieces: Int, old_packs: Count }
 
+spec fn is_untouched(one: Moved, put_on: Int, pieces_each: Int) -> Bool {
+  one.pack_id == put_on and one.pieces == one.old_packs * pieces_each
+}
+
 // Returns the ids of those that go back, and of those that somebody has corrected.
 fn sort_out(moved: [Moved], put_on: Int, pieces_each: PackSize) -> (List<Int>, List<Int>) {
+  claim never panics
+  claim result.0 == moved.filter(one => is_untouched(one, put_on, pieces_each)).map(one => one.id)
+  claim result.1
+    == moved.filter(one => not is_untouched(one, put_on, pieces_each)).map(one => one.id)
+
   var back = List<Int>(), left = List<Int>()
   for one in moved {
     if one.pack_id == put_on and one.pieces == one.old_packs * pieces_each {
@@ -148,14 +169,33 @@ fn is_as_added_by(label: Label, merge: Record) -> Bool {
   merge.labeled.added_label and has_barcode_and_price_of(label, merge)
 }
 
+// The claims have their own words for this, so that a slip in the code's can't change them too.
+spec fn reads_as(label: Label, merge: Record) -> Bool {
+  (label.barcode, label.price.value.printed_price)
+    == (merge.barcode, merge.price.value.printed_price)
+}
+
 // The owner may have corrected the selling price on the label that was made from the entry's.
 fn restored_price(merge: Record, label: Label?) -> Price {
+  claim result.printed_price == merge.price.value.printed_price
+  claim result.selling_price
+    == if label is some(found) and merge.labeled.added_label and reads_as(found, merge) {
+      found.price.value.selling_price
+    } else {
+      merge.price.value.selling_price
+    }
+
   if label is some(found) and is_as_added_by(found, merge) { return found.price.value }
   merge.price.value
 }
 
 // `users` are all the merges that added or reused the label, including this one.
 fn removes_label(merge: Record, label: Label, users: [Record]) -> Bool {
+  claim result
+    == (reads_as(label, merge)
+      and (any user in users { user.labeled.added_label and reads_as(label, user) })
+      and not any user in users { user.id != merge.id and not user.is_undone })
+
   has_barcode_and_price_of(label, merge)
     and users.any(user => is_as_added_by(label, user))
     and users.all(user => user.id == merge.id or user.is_undone)
