@@ -41,3 +41,23 @@ test "labels that were saved with zeros before a short barcode keep every printe
     expect not shop.database_accepts("update label set barcode = '0000012345670' where id = 1")
   })
 }
+
+// As an earlier merge left it, Shampoo has a pack of 24 with a label, and an entry repeats that.
+const book_without_records: Sql = """
+  with
+    products as (
+      insert into product (name, is_counter_entry) values ('Shampoo', false), ('new thing', true)),
+    packs as (insert into pack (product_id, pieces, is_sealed) values (1, 24, true), (2, 1, true))
+  insert into label (pack_id, barcode, printed_price, selling_price)
+  values (1, '333', 48, 48), (2, '333', 48, 40)
+  """
+
+test "an entry from before merges were recorded comes back, and the older pack and label stay" {
+  before_records = Migrations.steps[..18]
+  test_db.run(main.main, before_records, inserts: [book_without_records], () => {
+    before = shop.whole_book()
+    expect owner().get("/merges").json_at("items") == "[]"
+    expect shop.merge(Entry { id: 2, pack_id: 2 }, 1, 24).int_at("merge_id") == 1
+    expect shop.undo(1).status() == 200 and shop.whole_book() == before
+  })
+}
