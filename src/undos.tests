@@ -347,31 +347,31 @@ test "an empty pack that a merge added goes only with the undo of one that put s
 type Few = Int where 0 <= it <= 3
 
 // There are few barcodes, prices and sizes, so that merges often share a label or a pack. `into`
-// counts back from the largest of Shampoo's packs, which is usually one that a merge has added.
-data Drawn { is_known: Bool, discount: Few, count: Few, into: Few, size: Few, undone_at: Few }
+// counts back from the largest of Shampoo's packs, which is usually one that a merge has added. An
+// entry has three orders and three listings, less those that are `skipped`.
+data Drawn { is_known: Bool, discount: Few, skipped: Few, into: Few, size: Few, undone_at: Few }
 type DrawnMerges = List<Drawn> where it.size <= 5
 
 test "undoing merges in any order leaves every row of the book as it was" (drawn: DrawnMerges) {
   set_time_limit(5m)
   with_book(_ => {
     entries = drawn.map(one => {
-      entry = add_entry(if one.is_known { "222" } else { "333" }, 30, Rupees(30 - one.discount))
-      if one.count > 0 {
-        _ = (
-          add_order(shah, entry.pack_id, one.count),
-          shop.add_listing(mehta, entry.pack_id, 9, 200),
-        )
+      (barcode, printed) = if one.is_known { ("222", 30) } else { ("333", 48) }
+      entry = add_entry(barcode, Rupees(printed), Rupees(printed - one.discount))
+      for count in one.skipped..3 {
+        _ = add_order(shah, entry.pack_id, count + 1)
+        _ = shop.add_listing(mehta, entry.pack_id, count + 1, 200)
       }
 
       entry
     })
 
     before = whole_book()
-    var made: List<(Int, Int)> = [(2, merge(blue, single, 24).int_at("merge_id"))]
+    var made: List<(Int, Int)> = [(1, merge(blue, single, 24).int_at("merge_id"))]
     for i, one in drawn {
       shown = owner().get("/products/{shampoo}")
       pack_id = shown.int_at("packs.{max(shown.int_at("packs.size") - 1 - one.into, 0)}.id")
-      merged = merge(entries[i], pack_id, [24, 48, 12, 15][one.size])
+      merged = merge(entries[i], pack_id, [48, 24, 12, 15][one.size])
       if merged.status() == 200 {
         made.push((one.undone_at, merged.int_at("merge_id")))
       } else {
@@ -379,7 +379,7 @@ test "undoing merges in any order leaves every row of the book as it was" (drawn
       }
     }
 
-    for (_, id) in made.sorted_by(((at, later)) => (at, -later)) { expect undo(id).status() == 200 }
+    for (_, id) in made.sorted() { expect undo(id).status() == 200 }
     expect whole_book() == before
   })
 }
