@@ -1,13 +1,12 @@
 # Notes
 
 ## Open questions
-- Should an undo remove a pack or a label that was there before its merge, if an earlier merge added
-  it? Say that a merge adds a pack of 24, and the owner deletes its label. If another entry is merged
-  into that empty pack and then undone, the ticket's rule for packs removes it, though rule 9 would
-  keep it. Likewise for a label that outlived its merge's undo and was then corrected back. For now the
-  rules for packs and labels decide, and rule 9 counts the owner's correction as something that changed.
-- If a merge moved no orders, did it use the chosen pack "for its orders"? For now it didn't, so its
-  undo leaves that pack alone, unless the label went there too.
+- May the price that's given with a merge be above the printed price? The ticket says that the label
+  sells at that price, but rule 4 forbids it. For now the preview and the merge are both refused, with
+  400 `above_printed_price`, as a correction of the label would be.
+- Should an undo keep the price that was given with its merge? The ticket doesn't say. For now rule 9
+  decides, so the entry waits again at the helper's price, and a reused label gets its earlier price
+  back. A price that the owner corrects as a separate step is still kept.
 
 ## Rules that must always hold
 1. After a merge, every customer's regular order is for exactly as many pieces as before, and comes
@@ -27,6 +26,8 @@
    them, apart from the list of merges. An undo happens whole or not at all.
 10. An undo deletes no order or listing, and changes none that its merge didn't move.
 11. After an undo, a scan of any barcode still offers every printed price that it offered just before.
+12. Straight after a merge that was given a selling price, a scan offers its label at that price.
+13. A merge changes the price of no other label.
 
 ## Other rules
 - A counter entry is a product with one sealed pack of one piece, and one label. Until it's merged,
@@ -41,8 +42,10 @@
   listings go to the product's pack of the entry's size, which is added, sealed, if it's missing.
 - A preview shows that pack, the label as it would stand there, and the entry's listings and orders as
   they'd be afterward, in order of id. `is_new` is true of a pack or a label that the merge would add.
-- A merge keeps the entry's selling price. But if the pack already has the entry's barcode at that
-  printed price, its own selling price stands.
+- A merge may be given a selling price, even 0, for one of the thing that was scanned. The label that
+  it adds or reuses then sells at that. A preview's empty `?selling_price=` isn't a number, so it's 400.
+- A merge that's given none keeps the entry's selling price. But if the pack already has the entry's
+  barcode at that printed price, its own selling price stands.
 - A merge never combines orders or listings, so each order has to make whole sealed packs by itself.
 - A merge is refused with `too_many_packs`, and changes nothing, if any of the entry's orders would
   come to more than 1,000,000 whole packs. Exactly 1,000,000 is allowed, even with loose pieces. The
@@ -61,10 +64,19 @@
   the barcode and printed price that it was added with, those are the entry's, and every other merge
   that added or reused it has been undone.
 - If the merge itself added the label, and that still has the entry's barcode and printed price, the
-  entry takes the label's present selling price, whether or not the label is removed.
+  entry takes any selling price that the owner has since corrected the label to, whether or not the
+  label is removed. A price that was given with a merge isn't a correction.
+- An undo takes back the price that its merge gave to a label that it reused. The label then sells at
+  the latest price that was given by a merge that still stands, or else as it did before any was given.
+  A label that outlives the merge that added it keeps its price.
+- Once the owner changes a label's barcode or either of its prices, she has corrected it to the selling
+  price that she sent, and no undo of an earlier merge changes that. Sending it back as it is doesn't
+  count.
 - An undo removes a pack that its merge used for its orders or its label, if some merge added it and it's
   left with no label, listing or order. The owner's own labels and packs always stay, and so do those
-  from before there were records.
+  from before there were records. A merge that moved no orders didn't use the chosen pack for them.
+- Those rules remove a pack or a label that an earlier merge added, even if it was there before the
+  merge that's undone, as when the owner had emptied that pack. Rule 9 counts her correction as a change.
 - A barcode with several labels offers a choice even if their prices are the same.
 - A label with no selling price sells at its printed price.
 - A pack that may be opened has a `loose_piece_price` in a scan: its selling price divided by its
