@@ -169,5 +169,6 @@ pub Migrations is db.Schema {
           primary key (merge_id, listing_id))
         """,
     ),
+    merge_checks.labels_and_given_price,
   ]
 }

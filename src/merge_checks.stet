@@ -7,17 +7,26 @@
 // check, add a step that replaces its function.
 import server/db { Tx }
 import ./counting { PackSize }
+import ./prices { Amount }
 
 // From here to the end of the transaction, the database allows only this merge's writes.
-pub fn begin(edit tx: Tx, entry_pack_id: Int, into_pack_id: Int, pieces_each: PackSize) {
+pub fn begin(
+  edit tx: Tx,
+  entry_pack_id: Int,
+  into_pack_id: Int,
+  pieces_each: PackSize,
+  given_price: Amount?,
+) {
   tx.execute("""
     select set_config('merge.entry_pack_id', {entry_pack_id}::bigint::text, true),
       set_config('merge.into_pack_id', {into_pack_id}::bigint::text, true),
-      set_config('merge.pieces_each', {pieces_each}::bigint::text, true)
+      set_config('merge.pieces_each', {pieces_each}::bigint::text, true),
+      set_config('merge.given_paise', ({given_price}::numeric * 100)::bigint::text, true)
     """)
 }
 
-// `this_merge` returns one of those settings, or null outside a merge.
+// `this_merge` returns one of those settings, or null outside a merge. `given_paise` is also null
+// in a merge that was given no price.
 pub const settings: db.Step = db.step(
   "create_this_merge",
   """
@@ -85,9 +94,7 @@ pub const listings: db.Step = db.step(
     """,
 )
 
-// Rules 3 and 4. A merge changes no label. It may add only a copy of the entry's, with its selling
-// price, to the chosen product's pack of the entry's size. It may delete only the entry's, and only
-// once that pack has the barcode at that printed price.
+// This adds the trigger on labels. `labels_and_given_price` has replaced its function.
 pub const labels: db.Step = db.step(
   "merge_keeps_labels",
   """
@@ -109,5 +116,39 @@ pub const labels: db.Step = db.step(
     create trigger merge_keeps_labels after insert or update or delete on label
       for each row when (this_merge('pieces_each') is not null)
       execute function merge_keeps_labels()
+    """,
+)
+
+// Rules 3, 4, 12 and 13. A merge's label has the entry's barcode and printed price, and is on the
+// chosen product's pack of the entry's size. A merge may add that one, at the given selling price
+// or else the entry's, and change only its selling price, to the given one. It may delete only the
+// entry's label, and only once its own is there, at any price that was given.
+pub const labels_and_given_price: db.Step = db.step(
+  "merge_keeps_labels_and_given_price",
+  """
+    create or replace function merge_keeps_labels() returns trigger language plpgsql as $$
+    declare
+      given numeric := this_merge('given_paise') * 0.01;
+      same_size bigint := (
+        select pack.id from pack join pack chosen on chosen.product_id = pack.product_id
+        where chosen.id = this_merge('into_pack_id') and pack.pieces = this_merge('pieces_each'));
+    begin
+      if tg_op = 'INSERT' and new.pack_id = same_size and exists (
+        select 1 from label where pack_id = this_merge('entry_pack_id') and barcode = new.barcode
+          and printed_price = new.printed_price
+          and coalesce(given, selling_price) = new.selling_price)
+      then return null; end if;
+      if tg_op = 'UPDATE' and old.pack_id = same_size and new.selling_price = given
+        and to_jsonb(new) - 'selling_price' = to_jsonb(old) - 'selling_price'
+        and exists (
+          select 1 from label where pack_id = this_merge('entry_pack_id') and barcode = old.barcode
+            and printed_price = old.printed_price)
+      then return null; end if;
+      if tg_op = 'DELETE' and old.pack_id = this_merge('entry_pack_id') and exists (
+        select 1 from label where pack_id = same_size and barcode = old.barcode
+          and printed_price = old.printed_price and (given is null or selling_price = given))
+      then return null; end if;
+      raise 'a merge may only carry its entry''s label over, at any selling price that was given';
+    end $$
     """,
 )

@@ -3,7 +3,7 @@ import keys
 import sql
 import server/scenarios
 import server/test_db
-import ./prices { Rupees }
+import ./prices { Amount, Rupees }
 import ./shop { add_order, add_pack, add_product, owner, with_server }
 
 with scenarios, Keys, keys.KeyChecks = shop.secrets()
@@ -26,10 +26,10 @@ fn with_book(scene: fn()) {
 }
 
 // Whether the database takes these writes, each of which has to change a row. None is committed.
-fn accepts(writes: [sql.Statement], in_merge: Bool) -> Bool {
+fn accepts(writes: [sql.Statement], in_merge: Bool, given: Amount? = none) -> Bool {
   with db.Pool = db.new_pool(), db.Db = test_db.of_scene() {
     db.transaction(tx => {
-      if in_merge { begin(edit tx, 5, 1, 12) }
+      if in_merge { begin(edit tx, 5, 1, 12, given) }
       for write in writes {
         changed = tx.execute_and_count(write)
         expect changed > 0
@@ -44,11 +44,13 @@ fn accepts(writes: [sql.Statement], in_merge: Bool) -> Bool {
   true
 }
 
-fn merge_may(writes: [sql.Statement]) -> Bool { accepts(writes, in_merge: true) }
+fn merge_may(writes: [sql.Statement], given: Amount? = none) -> Bool {
+  accepts(writes, in_merge: true, given)
+}
 
 // Nothing else is wrong with such writes, since they're accepted outside a merge.
-fn merge_may_not(writes: [sql.Statement]) -> Bool {
-  not accepts(writes, in_merge: true) and accepts(writes, in_merge: false)
+fn merge_may_not(writes: [sql.Statement], given: Amount? = none) -> Bool {
+  not merge_may(writes, given) and accepts(writes, in_merge: false)
 }
 
 fn recount_order() -> sql.Statement {
@@ -143,5 +145,47 @@ test "a merge can't drop a printed price, or change a label that's there" {
     expect merge_may([delete_entry])
     expect merge_may_not(["update label set selling_price = 22 where id = {twin}"])
     expect merge_may_not(["delete from label where pack_id = 3"])
+  })
+}
+
+fn reprice(label_id: Int, selling: Rupees) -> sql.Statement {
+  "update label set selling_price = {selling} where id = {label_id}"
+}
+
+test "a merge that's given a price has to leave its label at that price" {
+  with_book(() => {
+    _ = (owner().delete("/orders/1"), owner().delete("/listings/1"))
+    delete_entry: sql.Statement = "delete from product where is_counter_entry"
+    expect merge_may([add_label(2, "890", 24, 20.55), delete_entry], given: 20.55)
+    expect merge_may([add_label(2, "890", 24, 0), delete_entry], given: 0)
+    expect merge_may_not([add_label(2, "890", 24, 22)], given: 0)
+
+    twin = shop.add_label(2, "890", 24, 23)
+    expect merge_may([reprice(twin, 20), delete_entry], given: 20)
+    expect merge_may_not([reprice(twin, 20.01)], given: 20)
+    expect merge_may_not([delete_entry], given: 20)
+
+    // The price ends with its transaction.
+    expect merge_may_not([reprice(twin, 20)])
+  })
+}
+
+test "a merge that's given a price can change no other label, and nothing else of its own" {
+  with_book(() => {
+    entrys_own = 1
+    for other in [
+      entrys_own,
+      shop.add_label(2, "890", 22, 22),
+      shop.add_label(2, "891", 24, 22),
+      shop.add_label(1, "890", 24, 22),
+      shop.add_label(4, "890", 24, 22),
+    ] {
+      expect merge_may_not([reprice(other, 20)], given: 20)
+    }
+
+    twin = shop.add_label(2, "890", 24, 20)
+    expect merge_may_not(["update label set printed_price = 25 where id = {twin}"], given: 20)
+    expect merge_may_not(["update label set barcode = '892' where id = {twin}"], given: 20)
+    expect merge_may_not(["update label set pack_id = 3 where id = {twin}"], given: 20)
   })
 }

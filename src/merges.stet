@@ -114,7 +114,7 @@ fn merge(owner: Owner, edit tx: Tx, id: Int, wanted: Wanted) -> Merged {
   // The database checks all of its writes, against the very merge that the owner asked for.
   claim if succeeds { merge_checks.begin.calls.size == 1 }
   claim before merge_checks.begin { not Db.write called }
-  claim before merge_checks.begin(_, entry_pack_id, into_pack_id, pieces_each) {
+  claim before merge_checks.begin(_, entry_pack_id, into_pack_id, pieces_each, _) {
     into_pack_id == wanted.pack_id
       and pieces_each == wanted.pieces
       and any entries.find(_, entry_id) returned some(found) {
@@ -162,7 +162,7 @@ fn merge(owner: Owner, edit tx: Tx, id: Int, wanted: Wanted) -> Merged {
   }
 
   Plan { entry, into, orders } = plan(edit tx, id, wanted)
-  merge_checks.begin(edit tx, entry.pack_id, wanted.pack_id, wanted.pieces)
+  merge_checks.begin(edit tx, entry.pack_id, wanted.pack_id, wanted.pieces, none)
 
   // The label and the listings describe the very thing that was scanned, so they go to a pack of
   // its size, even if the orders are now counted in another.
