@@ -59,6 +59,14 @@ fn add_if_new(owner: Owner, edit tx: Tx, pack_id: Int, barcode: Barcode, price: 
     """)
 }
 
+// The label has to be there, with this printed price.
+pub fn reprice(owner: Owner, edit tx: Tx, id: Int, price: Price) -> Label {
+  row.required(tx.execute_one<Label>("""
+    update {access.labels_to_edit(owner)} set selling_price = {price.selling_price}
+    where id = {id} returning *
+    """))
+}
+
 pub fn checked_price(printed: PrintedPrice, selling: Amount?) -> Price {
   Price.of(printed, selling) else fail error.bad_request(
     "the selling price is above the printed price",

@@ -553,7 +553,8 @@ fn set_up_shop(name: Str) -> Customer {
   expect helper.get("/scan?barcode=890").status() == 200
   expect owner().get("/entries/{waiting.id}/merge?pack_id={tray}&pieces=1").status() == 200
   expect shop.undo(shop.merge(merged, tray, 6).int_at("merge_id")).status() == 200
-  expect shop.merge(merged, strip, 12).status() == 200
+  expect shop.preview(merged, strip, 12, selling: 25).status() == 200
+  expect shop.merge(merged, strip, 12, selling: 25).status() == 200
 
   // The test sends the helper's entry again, and this one's price would show an overwrite.
   last = shop.add_entry("892", 35, 33)

@@ -21,14 +21,18 @@ pub fn add_routes(edit router: http.Router<Person>) {
   router.change("POST /entries/:id/merge", merge)
 }
 
-// "Each one of this entry holds `pieces` pieces. Fold it into this pack."
-data Wanted is Json { pack_id: Int, pieces: PackSize }
+// "Each one of this entry holds `pieces` pieces. Fold it into this pack, and sell each at this
+// price."
+data Wanted is Json { pack_id: Int, pieces: PackSize, selling_price: Amount? }
 
-data Plan { entry: Entry, into: Pack, orders: List<Recounted> }
+// `given` is the entry's printed price with the owner's selling price, if she gave one.
+data Plan { entry: Entry, given: Price?, into: Pack, orders: List<Recounted> }
 
 // Every refusal comes from here, so a preview gets the same ones as the merge.
 fn plan(edit tx: Tx, entry_id: Int, wanted: Wanted) -> Plan {
   entry = entries.find(edit tx, entry_id) else fail error.not_found("there's no such counter entry")
+  printed = entry.price.value.printed_price
+  given = wanted.selling_price.map(selling => labels.checked_price(printed, selling))
   into = packs.get(edit tx, wanted.pack_id)
   if entries.find(edit tx, into.product_id) is not none {
     fail error.conflict("that pack is itself a counter entry", code: "into_counter_entry")
@@ -52,10 +56,11 @@ fn plan(edit tx: Tx, entry_id: Int, wanted: Wanted) -> Plan {
     }
   }
 
-  Plan { entry, into, orders }
+  Plan { entry, given, into, orders }
 }
 
-data WantedInQuery is http.Query { pack_id: Int, pieces: PackSize }
+data WantedInQuery { pack_id: Int, pieces: PackSize, selling_price: Amount? }
+WantedInQuery is http.Query { null_is_none = false }  // An empty price isn't a number.
 
 // These are as they'd be after the merge. `is_new` is true of one that it would add.
 data ShownPack is Json { pieces: PackSize, is_sealed: Bool, is_new: Bool }
@@ -70,8 +75,13 @@ data Preview is Json {
 }
 
 fn preview(_: Owner, edit tx: Tx, id: Int, query: WantedInQuery) -> Preview {
-  wanted = Wanted { pack_id: query.pack_id, pieces: query.pieces }
-  Plan { entry, into, orders } = plan(edit tx, id, wanted)
+  wanted = Wanted {
+    pack_id: query.pack_id,
+    pieces: query.pieces,
+    selling_price: query.selling_price,
+  }
+
+  Plan { entry, given, into, orders } = plan(edit tx, id, wanted)
 
   same_size = packs.find_by_size(edit tx, into.product_id, wanted.pieces)
   pack = ShownPack {
@@ -80,7 +90,7 @@ fn preview(_: Owner, edit tx: Tx, id: Int, query: WantedInQuery) -> Preview {
     is_new: same_size is none,
   }
 
-  label = show_label(edit tx, entry, same_size)
+  label = show_label(edit tx, entry, given, same_size)
   listings = suppliers.listings_of_pack(edit tx, entry.pack_id).map(lot => ShownListing {
     id: lot.id,
     supplier_id: lot.supplier_id,
@@ -92,15 +102,20 @@ fn preview(_: Owner, edit tx: Tx, id: Int, query: WantedInQuery) -> Preview {
   Preview { pack, label, listings, orders }
 }
 
-// A pack that has the entry's barcode at that printed price keeps its own selling price.
-fn show_label(edit tx: Tx, entry: Entry, same_size: Pack?) -> ShownLabel {
+// A pack that has the entry's barcode at that printed price keeps its own selling price, unless
+// another is given.
+fn show_label(edit tx: Tx, entry: Entry, given: Price?, same_size: Pack?) -> ShownLabel {
   if same_size is some(pack)
       and labels.find(edit tx, pack.id.value, entry.barcode, entry.price.value.printed_price)
         is some(own) {
-    return ShownLabel { barcode: own.barcode, price: own.price, is_new: false }
+    return ShownLabel {
+      barcode: own.barcode,
+      price: Flat(given else own.price.value),
+      is_new: false,
+    }
   }
 
-  ShownLabel { barcode: entry.barcode, price: entry.price, is_new: true }
+  ShownLabel { barcode: entry.barcode, price: Flat(given else entry.price.value), is_new: true }
 }
 
 data Merged is Json {
@@ -161,18 +176,24 @@ fn merge(owner: Owner, edit tx: Tx, id: Int, wanted: Wanted) -> Merged {
     save_orders never called and suppliers.move_listings never called
   }
 
-  Plan { entry, into, orders } = plan(edit tx, id, wanted)
-  merge_checks.begin(edit tx, entry.pack_id, wanted.pack_id, wanted.pieces, none)
+  Plan { entry, given, into, orders } = plan(edit tx, id, wanted)
+  merge_checks.begin(edit tx, entry.pack_id, wanted.pack_id, wanted.pieces, wanted.selling_price)
 
   // The label and the listings describe the very thing that was scanned, so they go to a pack of
   // its size, even if the orders are now counted in another.
   (same_size, added_pack) = packs.get_or_add(owner, edit tx, into.product_id, wanted.pieces)
   label_pack_id = same_size.id.value
-  (label, added_label) =
-    labels.get_or_add(owner, edit tx, label_pack_id, entry.barcode, entry.price.value)
+  (carried, added_label) =
+    labels.get_or_add(owner, edit tx, label_pack_id, entry.barcode, given else entry.price.value)
 
-  labeled = Labeled { label_id: label.id.value, label_pack_id, added_label, added_pack }
+  labeled = Labeled { label_id: carried.id.value, label_pack_id, added_label, added_pack }
   merge_id = merge_records.add(owner, edit tx, entry, into, wanted.pieces, labeled)
+  label = if given is some(price) {
+    labels.reprice(owner, edit tx, carried.id.value, price)
+  } else {
+    carried
+  }
+
   save_orders(owner, edit tx, into, orders)
   listings = suppliers.move_listings(owner, edit tx, entry.pack_id, label_pack_id)
 

@@ -1,7 +1,8 @@
 import keys
 import tasks
-import server/scenarios
+import server/scenarios { TestClient }
 import ./counting { Count }
+import ./prices { Rupees }
 import ./shop {
   add_entry, add_label, add_order, add_pack, add_product, owner, whole_book, with_server,
 }
@@ -160,8 +161,9 @@ test "a million packs may have loose pieces besides" {
 }
 
 // Returns the code of the 409 that both the preview and the merge get.
-fn conflict(entry: shop.Entry, pack_id: Int, pieces: Int) -> Text {
-  (shown, refused) = (shop.preview(entry, pack_id, pieces), shop.merge(entry, pack_id, pieces))
+fn conflict(entry: shop.Entry, pack_id: Int, pieces: Int, selling: Rupees? = none) -> Text {
+  shown = shop.preview(entry, pack_id, pieces, selling)
+  refused = shop.merge(entry, pack_id, pieces, selling)
   expect shown.status() == 409 and refused.status() == 409 and shown.body == refused.body
   refused.text_at("code")
 }
@@ -340,6 +342,141 @@ test "a preview's listings are in order of id, even after one has been corrected
     expect shop.preview(entry, strip, 12).json_at("listings")
       == `[{"id":1,"supplier_id":1,"packs":3,"pieces":36,"cost":55.00},`
         + `{"id":2,"supplier_id":1,"packs":1,"pieces":12,"cost":20.00}]`
+  })
+}
+
+// ## A price that's given with the merge
+
+data Book { single: Int, strip: Int, blue: shop.Entry, raju: TestClient }
+
+// The strip has a second label. Raju has typed 4 for a thing that's printed at 48, which has a
+// listing and an order.
+fn add_book() -> Book {
+  (single, strip) = add_shampoo()
+  _ = add_label(strip, "222", 32, 31)
+  raju = shop.add_helper("Raju")
+  added = raju.post(
+    "/entries",
+    `{"name":"blue thing","barcode":"333","printed_price":48,"selling_price":4}`,
+  )
+  blue = shop.Entry { id: added.int_at("id"), pack_id: added.int_at("pack_id") }
+  _ = shop.add_listing(shop.add_supplier("Mehta"), blue.pack_id, 10, 400)
+  _ = add_order(shop.add_customer("Mrs Shah"), blue.pack_id, 2)
+  Book { single, strip, blue, raju }
+}
+
+// Returns the name, pack size, printed price and selling price of each of a scan's choices.
+fn offered(barcode: Str) -> List<Text> {
+  scanned = owner().get("/scan?barcode={barcode}")
+  List.filled_by(scanned.int_at("choices.size"), i => {
+    numbers = ["pieces", "printed_price", "selling_price"].map(
+      field => scanned.json_at("choices.{i}.{field}")
+    )
+    "{scanned.text_at("choices.{i}.name")} {numbers.join(" ")}"
+  })
+}
+
+test "a label that a merge adds sells at the given price" {
+  with_server(() => {
+    Book { single, blue, .. } = add_book()
+    expect shop.preview(blue, single, 24, selling: 45).json_at("label")
+      == `{"barcode":"333","printed_price":48.00,"selling_price":45.00,"is_new":true}`
+    expect offered("333") == ["blue thing 1 48.00 4.00"]
+
+    expect shop.merge(blue, single, 24, selling: 45).body
+      == `{"merge_id":1,"label":{"id":5,"pack_id":4,"barcode":"333","printed_price":48.00,"selling_price":45.00},`
+        + `"listings":[{"id":1,"supplier_id":1,"pack_id":4,"packs":10,"pieces":240,"cost":400.00}],`
+        + `"orders":[{"id":1,"packs":48,"loose_pieces":0,"pieces":48}]}`
+    expect offered("333") == ["Shampoo 24 48.00 45.00"] and counts(0) == [single, 48, 0, 48]
+    expect offered("111") == ["Shampoo 1 2.00 2.00"]
+  })
+}
+
+test "a price that's left out or null isn't given, but one of 0 is" {
+  (field, sells_at) =
+    each(("", "4.00"), (`,"selling_price":null`, "4.00"), (`,"selling_price":0`, "0.00"))
+  with_server(() => {
+    Book { single, blue, .. } = add_book()
+    merged =
+      owner().post("/entries/{blue.id}/merge", "\{\"pack_id\":{single},\"pieces\":24{field}}")
+    expect merged.json_at("label.selling_price") == sells_at
+    expect offered("333") == ["Shampoo 24 48.00 {sells_at}"]
+  })
+}
+
+test "a label that a merge reuses keeps its id, and takes any given price" {
+  (given, sells_at, loose) = each((some(Rupees(25)), "25.00", "2.08"), (none, "28.00", "2.33"))
+  with_server(() => {
+    strip = add_book().strip
+    label_id = owner().get("/scan?barcode=222").int_at("choices.0.label_id")
+    entry = add_entry("222", 30, 5)
+    shown = shop.preview(entry, strip, 12, given)
+    expect shown.json_at("label.is_new") == "false"
+      and shown.json_at("label.selling_price") == sells_at
+    expect shop.merge(entry, strip, 12, given).json_at("label.selling_price") == sells_at
+
+    scanned = owner().get("/scan?barcode=222")
+    expect scanned.json_at("must_choose") == "true"
+      and scanned.int_at("choices.0.label_id") == label_id
+    expect scanned.json_at("choices.0.loose_piece_price") == loose
+    expect offered("222") == ["Shampoo 12 30.00 {sells_at}", "Shampoo 12 32.00 31.00"]
+  })
+}
+
+test "the given price is for the thing that was scanned, and not for the pack that gets the orders" {
+  with_server(() => {
+    Book { strip, blue, .. } = add_book()
+    expect shop.merge(blue, strip, 15, selling: 44.50).status() == 200
+    expect offered("333") == ["Shampoo 15 48.00 44.50"] and counts(0) == [strip, 2, 6, 30]
+    expect offered("222") == ["Shampoo 12 30.00 28.00", "Shampoo 12 32.00 31.00"]
+  })
+}
+
+test "a refused merge changes no price" {
+  with_server(() => {
+    _ = add_book()
+    (box, entry) = (add_pack(1, 144), add_entry("222", 30, 5))
+    _ = add_order(1, entry.pack_id, 1)
+    expect conflict(entry, box, 12, selling: 25) == "fraction_of_sealed_pack"
+    expect offered("222")
+      == ["Shampoo 12 30.00 28.00", "Shampoo 12 32.00 31.00", "new thing 1 30.00 5.00"]
+  })
+}
+
+test "a given price has to be an amount, and only the owner gives one" {
+  with_server(() => {
+    Book { single, blue, raju, .. } = add_book()
+    path = "/entries/{blue.id}/merge"
+    for (caller, price, status) in [
+      (owner(), "-1", 400),
+      (owner(), "45.005", 400),
+      (owner(), `"cheap"`, 400),
+      (owner(), `""`, 400),
+      (owner(), "true", 400),
+      (raju, "45", 403),
+    ] {
+      shown = caller.get("{path}?pack_id={single}&pieces=24&selling_price={price.replace(`"`, "")}")
+      merged = caller.post(path, "\{\"pack_id\":{single},\"pieces\":24,\"selling_price\":{price}}")
+      expect shown.status() == status and merged.status() == status
+    }
+
+    expect offered("333") == ["blue thing 1 48.00 4.00"]
+    expect owner().get("/merges").json_at("items") == "[]"
+  })
+}
+
+test "a given price may equal the printed price, but not exceed it" {
+  printed = Rupees(each(30, 48))  // The strip has a label at 30, and none at 48.
+  with_server(() => {
+    (strip, entry) = (add_book().strip, add_entry("222", printed, 5))
+    before = whole_book()
+    refused = shop.merge(entry, strip, 12, selling: printed + 0.01)
+    expect refused.status() == 400 and refused.text_at("code") == "above_printed_price"
+    expect shop.preview(entry, strip, 12, selling: printed + 0.01).body == refused.body
+    expect whole_book() == before and owner().get("/merges").json_at("items") == "[]"
+
+    expect shop.merge(entry, strip, 12, selling: printed).status() == 200
+    expect offered("222").has("Shampoo 12 {printed} {printed}")
   })
 }
 

@@ -97,16 +97,19 @@ pub fn add_order(customer_id: Int, pack_id: Int, packs: Int, every_days: Int = 7
   owner().post("/orders", order_body(customer_id, pack_id, packs, 0, every_days)).int_at("id")
 }
 
-pub fn merge_body(pack_id: Int, pieces: Int) -> Text {
-  json.object().put("pack_id", pack_id).put("pieces", pieces).finish()
+pub fn merge_body(pack_id: Int, pieces: Int, selling: Rupees? = none) -> Text {
+  body = json.object().put("pack_id", pack_id).put("pieces", pieces)
+  price = selling else return body.finish()
+  body.put("selling_price", price).finish()
 }
 
-pub fn merge(entry: Entry, pack_id: Int, pieces: Int) -> Reply {
-  owner().post("/entries/{entry.id}/merge", merge_body(pack_id, pieces))
+pub fn merge(entry: Entry, pack_id: Int, pieces: Int, selling: Rupees? = none) -> Reply {
+  owner().post("/entries/{entry.id}/merge", merge_body(pack_id, pieces, selling))
 }
 
-pub fn preview(entry: Entry, pack_id: Int, pieces: Int) -> Reply {
-  owner().get("/entries/{entry.id}/merge?pack_id={pack_id}&pieces={pieces}")
+pub fn preview(entry: Entry, pack_id: Int, pieces: Int, selling: Rupees? = none) -> Reply {
+  path = "/entries/{entry.id}/merge?pack_id={pack_id}&pieces={pieces}"
+  owner().get(if selling is some(price) { "{path}&selling_price={price}" } else { path })
 }
 
 pub fn undo(merge_id: Int) -> Reply { owner().post("/merges/{merge_id}/undo", "") }
