@@ -211,3 +211,8 @@ MovedListings is tables.Shared { name = "moved_listing" }
 pub fn moved_listings(_: Owner) -> sql.Writable<MovedListings, sql.Everyone> {
   MovedListings.rows()
 }
+
+pub type GivenPrices {}
+GivenPrices is tables.Shared { name = "given_price" }
+
+pub fn given_prices(_: Owner) -> sql.Writable<GivenPrices, sql.Everyone> { GivenPrices.rows() }

@@ -170,5 +170,16 @@ pub Migrations is db.Schema {
         """,
     ),
     merge_checks.labels_and_given_price,
+    db.step(
+      "create_given_price",
+      """
+        create table given_price (
+          label_id bigint not null,
+          merge_id bigint not null,
+          selling_price numeric(10, 2) not null,
+          base_price numeric(10, 2) not null,
+          primary key (label_id, merge_id))
+        """,
+    ),
   ]
 }

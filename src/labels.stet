@@ -11,6 +11,7 @@ import server/row_ids { Id }
 import server/verbs { Verbs }
 import ./access { Labels, Owner, Person }
 import ./barcodes { Barcode }
+import ./given_prices
 import ./packs
 import ./prices { Amount, Price, PrintedPrice }
 
@@ -85,13 +86,17 @@ fn add_label(owner: Owner, edit tx: Tx, pack_id: Int, new: NewLabel) -> Created<
 
 fn correct_label(owner: Owner, edit tx: Tx, id: Int, new: NewLabel) -> Label {
   price = checked_price(new.printed_price, new.selling_price)
-  corrected = tx.execute_one<Label>("""
+  before = error.found(tx.find<Label>(access.labels(), id))
+  corrected = row.required(tx.execute_one<Label>("""
     update {access.labels_to_edit(owner)}
     set barcode = {new.barcode}, printed_price = {price.printed_price},
       selling_price = {price.selling_price}
     where id = {id} returning *
-    """)
-  error.found(corrected)
+    """))
+
+  // No undo may overwrite this, least of all with a price that's above the new printed one.
+  if corrected != before { given_prices.remove_all(owner, edit tx, id) }
+  corrected
 }
 
 pub fn delete_label(owner: Owner, edit tx: Tx, id: Int) {

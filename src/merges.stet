@@ -9,6 +9,7 @@ import ./access { Owner, Person }
 import ./barcodes { Barcode }
 import ./counting { EntryOrder, Fraction, PackSize, Packing, Recounted, TooManyPacks }
 import ./entries { Entry }
+import ./given_prices
 import ./labels { Label }
 import ./merge_checks
 import ./merge_records { Labeled }
@@ -189,7 +190,7 @@ fn merge(owner: Owner, edit tx: Tx, id: Int, wanted: Wanted) -> Merged {
   labeled = Labeled { label_id: carried.id.value, label_pack_id, added_label, added_pack }
   merge_id = merge_records.add(owner, edit tx, entry, into, wanted.pieces, labeled)
   label = if given is some(price) {
-    labels.reprice(owner, edit tx, carried.id.value, price)
+    give_price(owner, edit tx, merge_id, carried, price)
   } else {
     carried
   }
@@ -200,6 +201,12 @@ fn merge(owner: Owner, edit tx: Tx, id: Int, wanted: Wanted) -> Merged {
   // Foreign keys refuse this if an order or a listing was left behind.
   tx.must_change("delete from {access.products_to_edit(owner)} where id = {id}")
   Merged { merge_id, label, listings, orders }
+}
+
+fn give_price(owner: Owner, edit tx: Tx, merge_id: Int, label: Label, price: Price) -> Label {
+  (from, to) = (label.price.value.selling_price, price.selling_price)
+  given_prices.add(owner, edit tx, merge_id, label.id.value, from, to)
+  labels.reprice(owner, edit tx, label.id.value, price)
 }
 
 fn save_orders(owner: Owner, edit tx: Tx, into: Pack, orders: [Recounted]) {

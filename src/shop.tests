@@ -124,16 +124,18 @@ pub fn ids(undone: Reply) -> List<List<Int>> {
   )
 }
 
-// This is all but the records of merges.
-pub fn whole_book() -> List<List<List<Text?>>> {
-  [
-    test_db.rows("select * from product order by id"),
-    test_db.rows("select * from pack order by id"),
-    test_db.rows("select * from label order by id"),
-    test_db.rows("select * from listing order by id"),
-    test_db.rows("select * from customer order by id"),
-    test_db.rows("select * from regular_order order by id"),
-  ]
+// This is all but the records of merges. It's one statement, since a request whose reply was lost
+// may still commit.
+pub fn whole_book() -> List<List<Text?>> {
+  test_db.rows("""
+    select 'product', id, product::text from product
+    union all select 'pack', id, pack::text from pack
+    union all select 'label', id, label::text from label
+    union all select 'listing', id, listing::text from listing
+    union all select 'customer', id, customer::text from customer
+    union all select 'regular_order', id, regular_order::text from regular_order
+    order by 1, 2
+    """)
 }
 
 // Sends a statement straight to the scene's database, past every route's checks.

@@ -9,10 +9,11 @@ import server/verbs { Verbs }
 import ./access { Owner, Person }
 import ./counting { Count, PackSize }
 import ./entries { Entry }
+import ./given_prices { GivenPrice }
 import ./labels { Label }
 import ./merge_records { Record }
 import ./orders { Order }
-import ./prices { Price }
+import ./prices { Amount, Price }
 import ./suppliers { Listing }
 
 pub fn add_routes(edit router: http.Router<Person>) {
@@ -48,15 +49,20 @@ fn undo_merge(owner: Owner, edit tx: Tx, id: Int) -> Undone {
   tx.must_change("update {access.merge_records(owner)} set is_undone = true where id = {id}")
 
   label = tx.find<Label>(access.labels(), merge.labeled.label_id)
-  restore_entry(owner, edit tx, merge, restored_price(merge, label))
+  given = given_prices.of_label(owner, edit tx, merge.labeled.label_id)
+  restore_entry(owner, edit tx, merge, restored_price(merge, label, given))
   left_orders = take_back_orders(owner, edit tx, merge)
   left_listings = take_back_listings(owner, edit tx, merge)
 
-  if label is some(found)
-      and removes_label(merge, found, merge_records.of_label(owner, edit tx, found.id.value)) {
-    labels.delete_label(owner, edit tx, found.id.value)
+  if label is some(found) {
+    if removes_label(merge, found, merge_records.of_label(owner, edit tx, found.id.value)) {
+      labels.delete_label(owner, edit tx, found.id.value)
+    } else if price_without(merge.id, given) is some(selling) {
+      _ = labels.reprice(owner, edit tx, found.id.value, earlier_price(found, selling))
+    }
   }
 
+  given_prices.remove(owner, edit tx, merge.id, merge.labeled.label_id)
   remove_empty_packs(owner, edit tx, merge)
 
   Undone {
@@ -175,18 +181,39 @@ spec fn reads_as(label: Label, merge: Record) -> Bool {
     == (merge.barcode, merge.price.value.printed_price)
 }
 
-// The owner may have corrected the selling price on the label that was made from the entry's.
-fn restored_price(merge: Record, label: Label?) -> Price {
+// The owner may have corrected the selling price on the label that was made from the entry's. A
+// price that was given with a merge isn't a correction.
+fn restored_price(merge: Record, label: Label?, given: [GivenPrice]) -> Price {
   claim result.printed_price == merge.price.value.printed_price
   claim result.selling_price
-    == if label is some(found) and merge.labeled.added_label and reads_as(found, merge) {
-      found.price.value.selling_price
-    } else {
-      merge.price.value.selling_price
-    }
+    == if label is some(found)
+        and merge.labeled.added_label
+        and reads_as(found, merge)
+        and not (any one in given { one.merge_id == merge.id }) {
+          if given.is_empty() { found.price.value.selling_price } else { given[0].base_price }
+        } else {
+          merge.price.value.selling_price
+        }
 
-  if label is some(found) and is_as_added_by(found, merge) { return found.price.value }
+  // A correction would have removed the price that this merge gave.
+  if given.any(one => one.merge_id == merge.id) { return merge.price.value }
+  if label is some(found) and is_as_added_by(found, merge) {
+    return earlier_price(found, given_prices.base_price(given, found.price.value.selling_price))
+  }
+
   merge.price.value
+}
+
+// Returns what a label sells at once this merge's price is taken back, or none if it has no price
+// from this merge.
+fn price_without(merge_id: Int, given: [GivenPrice]) -> Amount? {
+  taken_back = try given.first_where(one => one.merge_id == merge_id)
+  given.last_where(one => one.merge_id != merge_id)?.selling_price else taken_back.base_price
+}
+
+fn earlier_price(label: Label, selling: Amount) -> Price {
+  Price.of(label.price.value.printed_price, selling)
+    else panic("a label loses its given prices when its printed price is corrected")
 }
 
 // `users` are all the merges that added or reused the label, including this one.

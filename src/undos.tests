@@ -342,6 +342,83 @@ test "an empty pack that a merge added goes only with the undo of one that put s
   })
 }
 
+// ## Prices that were given with merges
+
+test "the entry waits again at its own price, unless the owner has corrected the given one" {
+  (sent, waits_at) = each((none, "48.00"), (some(Rupees(45)), "48.00"), (some(Rupees(44)), "44.00"))
+  with_book(_ => {
+    merged = merge(blue, single, 24, selling: 45)
+    if sent is some(selling) { correct_label(merged, label_body("333", 48, selling)) }
+    expect undo(1).status() == 200 and choices("333") == ["2 1 48.00 {waits_at}"]
+  })
+}
+
+// Merges an entry that repeats the strip's label, which starts by selling at 28.
+fn reuse_strips_label(selling: Rupees?) -> Reply {
+  merge(add_entry("222", 30, 5), strip, 12, selling)
+}
+
+// Undoes such a merge, and returns what the label then sells at.
+fn price_after_undo(merge_id: Int) -> Text {
+  expect undo(merge_id).json_at("entry.selling_price") == "5.00"
+  owner().get("/products/{shampoo}").json_at("labels.1.selling_price")
+}
+
+test "a reused label sells at the latest given price that still stands, and at last at its own" {
+  (order, prices) = each(
+    ([4, 3, 2, 1], ["25.00", "0.00", "25.00", "28.00"]),
+    ([1, 2, 3, 4], ["25.00", "25.00", "28.00", "28.00"]),
+    ([1, 3, 4, 2], ["25.00", "0.00", "0.00", "28.00"]),
+  )
+
+  with_book(_ => {
+    given: List<Rupees?> = [25, 0, 25, none]
+    for selling in given { expect reuse_strips_label(selling).status() == 200 }
+    for i, id in order { expect price_after_undo(id) == prices[i] }
+  })
+}
+
+test "an undo leaves a label that has been corrected, even to an earlier merge's price" {
+  (first, second) = each((1, 2), (2, 1))
+  (barcode, printed, selling) = each(("222", 30, 25), ("222", 22, 20), ("223", 30, 20))
+  with_book(_ => {
+    _ = reuse_strips_label(25)
+    correct_label(reuse_strips_label(20), label_body(barcode, Rupees(printed), Rupees(selling)))
+    for id in [first, second] { expect price_after_undo(id) == "{selling}.00" }
+  })
+}
+
+test "a correction between two given prices is what the label goes back to" {
+  (first, second, between) = each((1, 2, "20.00"), (2, 1, "26.00"))
+  with_book(_ => {
+    correct_label(reuse_strips_label(25), label_body("222", 30, 26))
+    _ = reuse_strips_label(20)
+    expect price_after_undo(first) == between and price_after_undo(second) == "26.00"
+  })
+}
+
+test "an entry takes a correction of its label, and not the price that a later merge gave that" {
+  (first, second) = each((1, 2), (2, 1))
+  (given, is_corrected) = (each(none, some(Rupees(45))), each(false, true))
+  with_book(_ => {
+    merged = merge(blue, single, 24, given)
+    if is_corrected { correct_label(merged, label_body("333", 48, 44)) }
+    expect merge(add_entry("333", 48, 4), single, 24, selling: 40).status() == 200
+
+    expect undo(first).status() == 200 and undo(second).status() == 200
+    waiting = if is_corrected { "2 1 48.00 44.00" } else { "2 1 48.00 48.00" }
+    expect choices("333") == [waiting, "3 1 48.00 4.00"]
+  })
+}
+
+test "a label that outlives the merge that added it doesn't fall back to the helper's price" {
+  with_book(_ => {
+    expect merge(add_entry("333", 48, 4), single, 24, selling: 45).status() == 200
+    expect merge(blue, single, 24).status() == 200
+    expect undo(1).status() == 200 and choices("333") == ["1 24 48.00 45.00", "3 1 48.00 4.00"]
+  })
+}
+
 // ## Any merges, undone in any order
 
 type Few = Int where 0 <= it <= 3
@@ -349,7 +426,16 @@ type Few = Int where 0 <= it <= 3
 // There are few barcodes, prices and sizes, so that merges often share a label or a pack. `into`
 // counts back from the largest of Shampoo's packs, which is usually one that a merge has added. An
 // entry has three orders and three listings, less those that are `skipped`.
-data Drawn { is_known: Bool, discount: Few, skipped: Few, into: Few, size: Few, undone_at: Few }
+data Drawn {
+  is_known: Bool,
+  discount: Few,
+  given: Few?,
+  skipped: Few,
+  into: Few,
+  size: Few,
+  undone_at: Few,
+}
+
 type DrawnMerges = List<Drawn> where it.size <= 5
 
 test "undoing merges in any order leaves every row of the book as it was" (drawn: DrawnMerges) {
@@ -371,7 +457,12 @@ test "undoing merges in any order leaves every row of the book as it was" (drawn
     for i, one in drawn {
       shown = owner().get("/products/{shampoo}")
       pack_id = shown.int_at("packs.{max(shown.int_at("packs.size") - 1 - one.into, 0)}.id")
-      merged = merge(entries[i], pack_id, [48, 24, 12, 15][one.size])
+      merged = merge(
+        entries[i],
+        pack_id,
+        [48, 24, 12, 15][one.size],
+        one.given.map(less => Rupees(30 - less)),
+      )
       if merged.status() == 200 {
         made.push((one.undone_at, merged.int_at("merge_id")))
       } else {
@@ -451,7 +542,8 @@ test "whatever fails, an undo happens whole or not at all, and a retry gets its 
     retrying = owner().with_header("idempotency-key", "k")
 
     _ = simulate(() => retrying.post("/merges/1/undo", ""))
-    expect whole_book() == before or whole_book() == merged
+    after = whole_book()
+    expect after == before or after == merged
     expect ids(retrying.post("/merges/1/undo", "")) == [[1], [1], [], []]
     expect whole_book() == before
   })
