@@ -25,6 +25,9 @@ table Printed | rupees: Int {
 
 type Discount = Int where 0 <= it <= 2
 
+// The discount that the owner gives with a merge, which may come to more than the printed price.
+type Given = Int where -1 <= it <= 2
+
 // What's on a label.
 data Tag { code: Code, printed: Printed, discount: Discount }
 
@@ -61,7 +64,7 @@ type Correction = recount | change_terms | delete_both | relabel(Tag) | delete_l
 type Step =
   | enter(Tag, Counts)      // It gets an order and a listing for each count.
   | stock(Shelf, Tag, Few)  // A real pack gets a label, an order and a listing.
-  | merge(Age, Holds, Shelf)
+  | merge(Age, Holds, Shelf, Given?)
   | correct(Pick, Correction)
   | undo(Pick)
   | toggle_seal(Shelf)
@@ -72,7 +75,22 @@ type Corrections = List<(Pick, Correction)> where it.size <= 5
 
 // An entry is a product too, until it's merged.
 // Only a real pack's label has an id here, and only one that a merge added has `added_with`.
-data ModelLabel { product_id: Int, pieces: Int, tag: Tag, id: Int? = none, added_with: Tag? = none }
+// `tag` is as it was added or last corrected, and `overlaid` has the discounts that merges have
+// given it since, with their ids.
+data ModelLabel {
+  product_id: Int,
+  pieces: Int,
+  tag: Tag,
+  id: Int? = none,
+  added_with: Tag? = none,
+  is_corrected: Bool = false,
+  overlaid: List<(Int, Discount)> = [],
+}
+
+fn ModelLabel.shown(self) -> Tag {
+  Tag { ..@tag, discount: @overlaid.last()?.1 else @tag.discount }
+}
+
 data ModelOrder { id: Int, customer_id: Int, pack_id: Int, pieces: Int, every_days: Int }
 
 data ModelListing {
@@ -155,7 +173,8 @@ fn Model.stock(edit self, shelf: Shelf, tag: Tag, count: Int) {
 }
 
 // Returns the code that this merge is refused with, if it is.
-fn Model.refusal(self, entry: Entry, each: Int, shelf: Shelf) -> Text? {
+fn Model.refusal(self, entry: Entry, each: Int, shelf: Shelf, given: Given?) -> Text? {
+  if given is some(discount) and discount < 0 { return "above_printed_price" }
   totals = @orders.filter(order => order.pack_id == entry.pack_id).map(order => order.pieces * each)
   if @is_sealed[Int(shelf)] and totals.any(total => total % shelf.pieces != 0) {
     return "fraction_of_sealed_pack"
@@ -165,13 +184,16 @@ fn Model.refusal(self, entry: Entry, each: Int, shelf: Shelf) -> Text? {
   none
 }
 
-fn Model.merge(edit self, age: Age, each: Int, shelf: Shelf) {
+fn Model.merge(edit self, age: Age, each: Int, shelf: Shelf, given: Given?) {
   if @waiting.is_empty() { return }
   position = if age == :oldest { 0 } else { @waiting.size - 1 }
   (entry, pack_id) = (copy @waiting[position], @shelf_ids[Int(shelf)])
-  merged = merge_as_previewed(entry, shelf.product_id, pack_id, each)
-  if @refusal(entry, each, shelf) is some(code) {
-    expect merged.status() == 409 and merged.text_at("code") == code
+  at = @labels.find_where(label => label.product_id == entry.id) else panic("an entry has a label")
+  selling = given.map(discount => Rupees(@labels[at].tag.printed.rupees - discount))
+  merged = merge_as_previewed(entry, shelf.product_id, pack_id, each, selling)
+  if @refusal(entry, each, shelf, given) is some(code) {
+    expect merged.status() == if code == "above_printed_price" { 400 } else { 409 }
+    expect merged.text_at("code") == code
     return
   }
 
@@ -196,17 +218,22 @@ fn Model.merge(edit self, age: Age, each: Int, shelf: Shelf) {
     listing.pieces *= each
   }
 
-  at = @labels.find_where(label => label.product_id == entry.id) else panic("an entry has a label")
   tag = @labels.remove(at).tag
   added_label = @add_label(ModelLabel {
     product_id: shelf.product_id,
     pieces: each,
-    tag,
+    tag: Tag { ..tag, discount: given else tag.discount },
     id: label_id,
     added_with: tag,
   })
 
   id = merged.int_at("merge_id")
+  if given is some(discount) and not added_label {
+    edit reused =
+      @labels.first_where(label => label.id == label_id) else panic("a reused label keeps its id")
+    reused.overlaid.push((id, discount))
+  }
+
   @merges.push(ModelMerge {
     id,
     entry,
@@ -255,7 +282,8 @@ fn Model.relabel(edit self, id: Int, tag: Tag) {
 
   body = shop.label_body(tag.code.name, tag.printed_price(), tag.selling_price())
   expect owner().put("/labels/{id}", body).status() == if is_taken { 409 } else { 200 }
-  if not is_taken { @labels[at].tag = tag }
+  if is_taken or tag == @labels[at].shown() { return }
+  @labels[at] = ModelLabel { ..@labels[at], tag, is_corrected: true, overlaid: [] }
 }
 
 // Gives the order other days and the listing another cost, if they're where the merge put them.
@@ -341,11 +369,12 @@ fn Model.take_back(edit self, merge: ModelMerge, undone: Reply) {
 }
 
 fn Model.take_label_back(edit self, merge: ModelMerge) {
+  for edit label in @labels { label.overlaid.retain(((id, _)) => id != merge.id) }
   var tag = merge.tag
   if @labels.find_where(label => label.id == merge.label_id) is some(at)
       and @labels[at].added_with is some(original)
       and @labels[at].tag.reads_like(original) {
-    if merge.added_label { tag.discount = @labels[at].tag.discount }
+    if merge.added_label and @labels[at].is_corrected { tag.discount = @labels[at].tag.discount }
     is_needed = @merges.any(other => other.label_id == merge.label_id and not other.is_undone)
     if original.reads_like(merge.tag) and not is_needed { _ = @labels.remove(at) }
   }
@@ -401,13 +430,38 @@ fn lines(reply: Reply, list: Str, fields: [Str]) -> List<Text> {
   List.filled_by(reply.int_at("{list}.size"), i => line(reply, "{list}.{i}", fields))
 }
 
+fn all_labels() -> List<List<Text?>> { test_db.rows("select * from label order by id") }
+
+// Whatever the rules make of it, a merge changes no label but its own, and a scan offers that at
+// any price that was given.
+fn merge_without_harm(entry: Entry, pack_id: Int, each: Int, selling: Rupees?) -> Reply {
+  before = all_labels()
+  merged = shop.merge(entry, pack_id, each, selling)
+  if merged.status() != 200 { return merged }
+
+  own = merged.json_at("label.id")
+  expect all_labels().all(row => before.has(row) or row[0] == own)
+  if selling is some(price) {
+    scanned = owner().get("/scan?barcode={merged.text_at("label.barcode")}")
+    expect lines(scanned, "choices", ["label_id", "selling_price"]).has("{own} {price}")
+  }
+
+  merged
+}
+
 // Previews a merge and then makes it, and expects the book to be left just as the preview showed.
-fn merge_as_previewed(entry: Entry, product_id: Int, pack_id: Int, each: Int) -> Reply {
+fn merge_as_previewed(
+  entry: Entry,
+  product_id: Int,
+  pack_id: Int,
+  each: Int,
+  selling: Rupees?,
+) -> Reply {
   (book, before) = (shop.whole_book(), owner().get("/products/{product_id}"))
-  shown = shop.preview(entry, pack_id, each)
+  shown = shop.preview(entry, pack_id, each, selling)
   expect shop.whole_book() == book
 
-  merged = shop.merge(entry, pack_id, each)
+  merged = merge_without_harm(entry, pack_id, each, selling)
   expect shown.status() == merged.status()
   if merged.status() != 200 {
     expect shown.body == merged.body and shop.whole_book() == book
@@ -424,6 +478,7 @@ fn merge_as_previewed(entry: Entry, product_id: Int, pack_id: Int, each: Int) ->
   (pack, label) = (["pieces", "is_sealed"], ["barcode", "printed_price", "selling_price"])
   expect lines(after, "packs", ["id"] + pack).has("{labeled} {line(shown, "pack", pack)}")
   expect lines(after, "labels", ["pack_id"] + label).has("{labeled} {line(shown, "label", label)}")
+  expect line(merged, "label", label) == line(shown, "label", label)
 
   for (list, saved_on, fields) in [
     ("listings", labeled, ["id", "supplier_id", "packs", "pieces", "cost"][..]),
@@ -461,7 +516,7 @@ fn Model.compare_scan(self, code: Code) {
   if labels.is_empty() { return }
 
   choices = labels.map(label => {
-    "{label.product_id} {label.pieces} {label.tag.printed_price()} {label.tag.selling_price()}"
+    "{label.product_id} {label.pieces} {label.tag.printed_price()} {label.shown().selling_price()}"
   })
 
   offered = lines(scanned, "choices", ["product_id", "pieces", "printed_price", "selling_price"])
@@ -478,6 +533,7 @@ test "the server agrees with a book that's kept in pieces" (
   steps: Steps,
   corrections: Corrections,
   first_undone: Pick,
+  last_given: [Discount?; 3],
 ) {
   set_time_limit(5m)
   with_server(() => {
@@ -496,7 +552,7 @@ test "the server agrees with a book that's kept in pieces" (
       match step {
         :enter(tag, counts) => model.enter(raju, tag, counts)
         :stock(shelf, tag, count) => model.stock(shelf, tag, count)
-        :merge(age, holds, shelf) => model.merge(age, holds.pieces, shelf)
+        :merge(age, holds, shelf, given) => model.merge(age, holds.pieces, shelf, given)
         :correct(pick, correction) => model.correct(pick, correction)
         :undo(pick) => model.undo(pick)
         :toggle_seal(shelf) => model.toggle_seal(shelf)
@@ -515,12 +571,12 @@ test "the server agrees with a book that's kept in pieces" (
     // These two share a label that a merge adds, on a pack that a merge adds.
     for discount in [0, 1] {
       model.enter(raju, Tag { code: :second, printed: :new_price, discount }, [3])
-      model.merge(:newest, 6, :single)
+      model.merge(:newest, 6, :single, last_given[discount])
     }
 
     // No run ends without merging what it entered. Any count fits single pieces.
     while not model.waiting.is_empty() {
-      model.merge(:oldest, 12, :single)
+      model.merge(:oldest, 12, :single, last_given[model.waiting.size % 3])
       model.compare()
     }
 

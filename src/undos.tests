@@ -548,3 +548,48 @@ test "whatever fails, an undo happens whole or not at all, and a retry gets its 
     expect whole_book() == before
   })
 }
+
+test "prices that are given to one label and taken back at once leave it as it was in the end" {
+  with_book(_ => {
+    entries = List.filled_by(3, _ => add_entry("222", 30, 5))
+    before = whole_book()
+    expect merge(entries[0], strip, 12, selling: 25).status() == 200
+    replies = simulate(only: [], () => tasks.map_index(3, i => {
+      if i == 0 { undo(1) } else { merge(entries[i], strip, 12, selling: Rupees(20 + i)) }
+    }))
+
+    expect replies.all(reply => reply.status() == 200)
+    [earlier, later] =
+      replies[1..].sorted_by(reply => reply.int_at("merge_id")) else panic("there are two merges")
+    expect choices("222")[0] == "1 12 30.00 {later.json_at("label.selling_price")}"
+    expect price_after_undo(later.int_at("merge_id")) == earlier.json_at("label.selling_price")
+    expect undo(earlier.int_at("merge_id")).status() == 200 and whole_book() == before
+  })
+}
+
+test "a correction that races the undo of a given price is never overwritten" {
+  with_book(_ => {
+    label = reuse_strips_label(25).int_at("label.id")
+    statuses = simulate(only: [], () => tasks.map_index(2, i => {
+      if i == 0 { return undo(1).status() }
+      owner().put("/labels/{label}", label_body("222", 26, 25)).status()
+    }))
+
+    expect statuses == [200, 200] and choices("222") == ["1 12 26.00 25.00", "3 1 30.00 5.00"]
+  })
+}
+
+test "whatever fails, a price that's given with a retried merge can be taken back" {
+  set_time_limit(5m)
+  with_book(_ => {
+    entry = add_entry("222", 30, 5)
+    before = whole_book()
+    retrying = owner().with_header("idempotency-key", "k")
+    (path, body) = ("/entries/{entry.id}/merge", shop.merge_body(strip, 12, selling: 25))
+
+    _ = simulate(() => retrying.post(path, body))
+    merge_id = retrying.post(path, body).int_at("merge_id")
+    expect choices("222") == ["1 12 30.00 25.00"]
+    expect undo(merge_id).status() == 200 and whole_book() == before
+  })
+}

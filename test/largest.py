@@ -81,6 +81,13 @@ def largest_values():
     assert undone["entry"] == entry
     assert undone["orders"][0]["packs"] == undone["listings"][0]["packs"] == million
 
+    for price in crore, 9_999_999.99:
+        shown = ok("GET", f"/entries/{entry['id']}/merge?pack_id={crate}&pieces={million}&selling_price={price}")
+        merged = add(f"/entries/{entry['id']}/merge", pack_id=crate, pieces=million, selling_price=price)
+        [choice] = ok("GET", f"/scan?barcode={barcode}")["choices"]
+        assert shown["label"]["selling_price"] == choice["selling_price"] == price
+        assert ok("POST", f"/merges/{merged['merge_id']}/undo")["entry"] == entry
+
 
 def much_reused_barcode():
     for rupees in range(1, CHOICES + 1):
