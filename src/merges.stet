@@ -130,9 +130,10 @@ fn merge(owner: Owner, edit tx: Tx, id: Int, wanted: Wanted) -> Merged {
   // The database checks all of its writes, against the very merge that the owner asked for.
   claim if succeeds { merge_checks.begin.calls.size == 1 }
   claim before merge_checks.begin { not Db.write called }
-  claim before merge_checks.begin(_, entry_pack_id, into_pack_id, pieces_each, _) {
+  claim before merge_checks.begin(_, entry_pack_id, into_pack_id, pieces_each, given_price) {
     into_pack_id == wanted.pack_id
       and pieces_each == wanted.pieces
+      and given_price == wanted.selling_price
       and any entries.find(_, entry_id) returned some(found) {
         entry_id == id and found.pack_id == entry_pack_id
       }
@@ -150,16 +151,35 @@ fn merge(owner: Owner, edit tx: Tx, id: Int, wanted: Wanted) -> Merged {
     }
   }
 
-  // The entry's barcode, both of its prices and its listings go to a pack of that size.
+  // The entry's barcode, its printed price and its listings go to a pack of that size. So does its
+  // selling price, unless she gave one.
   claim if succeeds {
     any entries.find(_, entry_id) returned some(found) {
       any packs.get_or_add(_, _, _, pieces) returned (pack, _) {
-        entry_id == id
-          and pieces == wanted.pieces
-          and labels.get_or_add(_, _, pack.id.value, found.barcode, found.price.value) returned _
-          and suppliers.move_listings(_, _, found.pack_id, pack.id.value) returned _
+        any labels.get_or_add(_, _, pack_id, barcode, price) returned _ {
+          entry_id == id
+            and pieces == wanted.pieces
+            and pack_id == pack.id.value
+            and barcode == found.barcode
+            and price.printed_price == found.price.value.printed_price
+            and price.selling_price == (wanted.selling_price else found.price.value.selling_price)
+            and suppliers.move_listings(_, _, found.pack_id, pack.id.value) returned _
+        }
       }
     }
+  }
+
+  // It sets that label to any price that she gave, and answers with the label as it was saved.
+  claim if succeeds and wanted.selling_price is some(selling) {
+    any labels.reprice(_, _, _, price) returned saved {
+      price.selling_price == selling and result.label == saved
+    }
+  }
+
+  // It reprices no other label, and none at all unless she gave a price.
+  claim before labels.reprice(_, _, label_id, price) {
+    wanted.selling_price == price.selling_price
+      and any labels.get_or_add(_, _, _, _, _) returned (own, _) { own.id.value == label_id }
   }
 
   // It's recorded as she asked for it, while the orders and listings are still the entry's.

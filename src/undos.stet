@@ -207,6 +207,19 @@ fn restored_price(merge: Record, label: Label?, given: [GivenPrice]) -> Price {
 // Returns what a label sells at once this merge's price is taken back, or none if it has no price
 // from this merge.
 fn price_without(merge_id: Int, given: [GivenPrice]) -> Amount? {
+  claim (result is none) == every one in given { one.merge_id != merge_id }
+  claim if given is [only] and only.merge_id == merge_id { result == only.base_price }
+
+  // Otherwise it's the latest price from another merge, so an undo never overrides a later one's.
+  claim if result is some(selling) {
+    every i in 0..given.size {
+      if given[i].merge_id != merge_id
+          and (every later in i + 1..given.size { given[later].merge_id == merge_id }) {
+        selling == given[i].selling_price
+      }
+    }
+  }
+
   taken_back = try given.first_where(one => one.merge_id == merge_id)
   given.last_where(one => one.merge_id != merge_id)?.selling_price else taken_back.base_price
 }
