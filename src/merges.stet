@@ -60,8 +60,18 @@ fn plan(edit tx: Tx, entry_id: Int, wanted: Wanted) -> Plan {
   Plan { entry, given, into, orders }
 }
 
-data WantedInQuery { pack_id: Int, pieces: PackSize, selling_price: Amount? }
+data WantedInQuery { pack_id: Int, pieces: PackSize, selling_price: Text? }
 WantedInQuery is http.Query { null_is_none = false }  // An empty price isn't a number.
+
+// The price is read as the merge's is, since a query's own reader would refuse 45.000.
+fn WantedInQuery.wanted(self) -> Wanted {
+  selling_price = @selling_price.map(text => {
+    amount = json.try_decode<Amount>(text)
+    error.check_field("selling_price", amount, "must be 0 to 10000000, in whole paise")
+  })
+
+  Wanted { pack_id: @pack_id, pieces: @pieces, selling_price }
+}
 
 // These are as they'd be after the merge. `is_new` is true of one that it would add.
 data ShownPack is Json { pieces: PackSize, is_sealed: Bool, is_new: Bool }
@@ -76,12 +86,7 @@ data Preview is Json {
 }
 
 fn preview(_: Owner, edit tx: Tx, id: Int, query: WantedInQuery) -> Preview {
-  wanted = Wanted {
-    pack_id: query.pack_id,
-    pieces: query.pieces,
-    selling_price: query.selling_price,
-  }
-
+  wanted = query.wanted()
   Plan { entry, given, into, orders } = plan(edit tx, id, wanted)
 
   same_size = packs.find_by_size(edit tx, into.product_id, wanted.pieces)

@@ -465,6 +465,17 @@ test "a given price has to be an amount, and only the owner gives one" {
   })
 }
 
+test "a preview takes a price however the merge may spell it" {
+  price = each("44.5", "44.500", "4.45e1")
+  with_server(() => {
+    Book { single, blue, .. } = add_book()
+    path = "/entries/{blue.id}/merge"
+    shown = owner().get("{path}?pack_id={single}&pieces=24&selling_price={price}")
+    merged = owner().post(path, "\{\"pack_id\":{single},\"pieces\":24,\"selling_price\":{price}}")
+    for reply in [shown, merged] { expect reply.json_at("label.selling_price") == "44.50" }
+  })
+}
+
 test "a given price may equal the printed price, but not exceed it" {
   printed = Rupees(each(30, 48))  // The strip has a label at 30, and none at 48.
   with_server(() => {
