@@ -47,3 +47,44 @@ the book above.
 - 200 rounds of merges, undos, orders and corrections that raced on two copies of the server.
 - Killing the server during a merge and an undo of 20,000 orders, and then retrying each.
 - 100,000 orders and 100,000 listings on one entry: the merge took 5.3 s, and its undo 3.7 s.
+
+## 2027-01-08, second review, of f17660a
+No new bug was found, on the built server with Postgres.
+
+The bug above is still there, and doesn't need an entry to be merged twice. With a third such entry C,
+merge A at 4.50, B with no price and C at 45. Undo A's merge and then C's, and the pack scans at 4.50.
+
+### For the owner to decide
+Each of these was seen. None breaks a rule as README.md and NOTES.md give it, but each could hurt.
+- **Should a helper's save overwrite an order that was recounted since they read it?** An order for 2
+  strips is merged as 2 singles by mistake, and a helper reads it. The owner undoes that and merges it
+  as 48 singles. The helper then sends back what they read, with new days. That's 200, and the customer
+  is down to 2 sachets again, with no warning and no record.
+- **Should an older build be able to start, once a price has been given?** README.md says to stop such
+  a build first, but not that going back to one is unsafe too. A label is printed at 30 and sells at 28,
+  and a merge gives it 25. Go back to f9bae35, correct the label, return to this build, and undo.
+  - If it was corrected to sell at 22, the undo silently puts back 28.
+  - If it was corrected to be printed at 20 and sell at 19, the undo panics and is 500. It changes
+    nothing, and fails each time until the label is corrected again.
+- **Should an undo remove a label that was there before its merge?** An entry printed at 48 and selling
+  at 4 is merged, its label is corrected to be printed at 50, and the merge is undone. Later the label
+  is corrected to be printed at 48 and sell at 45. Merging the entry again and undoing that at once
+  removes the label and its pack, so a scan offers only the entry, at 4.00.
+- **Should correcting a barcode drop a discount?** A label is printed at 48 and sells at 45. A `PUT` with
+  a new barcode, the same printed price and no `selling_price` leaves it selling at 48.00.
+
+### Tried, with nothing else wrong
+- 600 random histories, with about 7,900 merges, 6,700 undos and 3,700 edits of labels, mixed with
+  deletions, sealing and changed orders. Each undo's entry, labels, packs and orders were compared with
+  a separate model of NOTES.md. They differed only by the bug above, 19 times.
+- A book of 20,000 products, each with a merge, added by eight callers at once. No request failed, paging
+  gave every row once, and a scan or a search took under 20 ms.
+- Merging and undoing 2,000 orders while helpers scanned and wrote without a pause. None was refused.
+- Cutting the database's connections during merges and undos, a table that stayed locked for 40 s, and
+  a caller who hung up. Each write happened whole or not at all, and a retry did it once.
+- Upgrading a book from the first build, by way of f9bae35, and undoing merges after that and after
+  `pg_dump` and `pg_restore`.
+- An `Idempotency-Key` after a refusal, after an undo, with another body and with a replaced token.
+- README.md's example, odd paths and methods as a helper, bad `after` and `limit`, and searches with
+  wildcards, accents and Devanagari. A search misses a name whose `é` or `ज़` was typed in Unicode's other
+  spelling.
