@@ -1,12 +1,7 @@
 # Notes
 
 ## Open questions
-- May the price that's given with a merge be above the printed price? The ticket says that the label
-  sells at that price, but rule 4 forbids it. For now the preview and the merge are both refused, with
-  400 `above_printed_price`, as a correction of the label would be.
-- Should an undo keep the price that was given with its merge? The ticket doesn't say. For now rule 9
-  decides, so the entry waits again at the helper's price, and a reused label gets its earlier price
-  back. A price that the owner corrects as a separate step is still kept.
+None.
 
 ## Rules that must always hold
 1. After a merge, every customer's regular order is for exactly as many pieces as before, and comes
@@ -43,7 +38,8 @@
 - A preview shows that pack, the label as it would stand there, and the entry's listings and orders as
   they'd be afterward, in order of id. `is_new` is true of a pack or a label that the merge would add.
 - A merge may be given a selling price, even 0, for one of the thing that was scanned. The label that
-  it adds or reuses then sells at that. A preview's empty `?selling_price=` isn't a number, so it's 400.
+  it adds or reuses then sells at that. One above the printed price is refused, in a preview too. A
+  preview's empty `?selling_price=` isn't a number, so it's 400.
 - A merge that's given none keeps the entry's selling price. But if the pack already has the entry's
   barcode at that printed price, its own selling price stands.
 - A merge never combines orders or listings, so each order has to make whole sealed packs by itself.
