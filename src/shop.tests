@@ -65,6 +65,15 @@ pub fn add_entry(barcode: Str, printed: Rupees, selling: Rupees? = none) -> Entr
   Entry { id: added.int_at("id"), pack_id: added.int_at("pack_id") }
 }
 
+// Shampoo has a sealed single, which is pack 1. The scene is given three entries that have barcode
+// 333, are printed at 48, and sell at 46, 47 and 44.
+pub fn with_three_entries(scene: fn(Entry, Entry, Entry)) {
+  with_server(() => {
+    expect add_pack(add_product("Shampoo"), 1) == 1
+    scene(add_entry("333", 48, 46), add_entry("333", 48, 47), add_entry("333", 48, 44))
+  })
+}
+
 pub fn add_supplier(name: Str) -> Int {
   owner().post("/suppliers", json.object().put("name", name).finish()).int_at("id")
 }
