@@ -53,3 +53,63 @@ test "an undone price doesn't come back with the undo of a later one" {
     expect owner().get("/products/1").int_at("packs.size") == 1
   })
 }
+
+// ## Any history of one barcode
+
+type Which = Int where 0 <= it <= 2
+
+type Step =
+  | merge_or_undo(Which, gives_price: Bool)
+  | correct(changes_printed_price: Bool)  // This goes to the latest merge's label.
+
+data Standing { merge_id: Int, given: Rupees? }
+
+// No two steps use the same price, so each price in a scan tells where it came from.
+data History {
+  entries: List<Entry>,
+  standing: List<Standing?> = [none, none, none],
+  label_id: Int? = none,
+  next_price: Rupees = 0,
+  taken_back: List<Rupees> = [],
+}
+
+fn History.new_price(edit self) -> Rupees { replace(edit @next_price, @next_price + 1) }
+
+fn History.merge(edit self, which: Which, gives_price: Bool) {
+  given = if gives_price { some(@new_price()) } else { none }
+  merged = shop.merge(@entries[which], 1, 24, given)
+  @standing[which] = Standing { merge_id: merged.int_at("merge_id"), given }
+  @label_id = merged.int_at("label.id")
+}
+
+fn History.correct(edit self, printed: Rupees) {
+  id = @label_id else return
+  _ = owner().put("/labels/{id}", shop.label_body("333", printed, @new_price()))
+}
+
+fn History.undo(edit self, which: Which) {
+  undone = @standing[which].take() else return
+  if undone.given is some(price) { @taken_back.push(price) }
+  after = offered_after_undo(undone.merge_id)
+  for price in @taken_back { expect not has_price(after, price) }
+}
+
+fn has_price(choices: [Text], price: Rupees) -> Bool {
+  choices.any(choice => choice.ends_with(" {price}"))
+}
+
+test "no undo leaves a price on offer that the owner has taken back" (steps: [Step; 16]) {
+  set_time_limit(5m)
+  with_three_entries((a, b, c) => {
+    var history = History { entries: [a, b, c] }
+    for step in steps {
+      match step {
+        :merge_or_undo(which, _) if history.standing[which] is not none => history.undo(which)
+        :merge_or_undo(which, gives_price) => history.merge(which, gives_price)
+        :correct(changes_printed) => history.correct(if changes_printed { 50 } else { 48 })
+      }
+    }
+
+    for which in 0..3 { history.undo(which) }
+  })
+}

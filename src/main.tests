@@ -75,8 +75,8 @@ type Corrections = List<(Pick, Correction)> where it.size <= 5
 
 // An entry is a product too, until it's merged.
 // Only a real pack's label has an id here, and only one that a merge added has `added_with`.
-// `tag` is as it was added or last corrected, and `overlaid` has the discounts that merges have
-// given it since, with their ids.
+// `tag` is as it was entered, stocked or last corrected, and `overlaid` has the discounts that
+// standing merges have given it since, with their ids.
 data ModelLabel {
   product_id: Int,
   pieces: Int,
@@ -222,16 +222,16 @@ fn Model.merge(edit self, age: Age, each: Int, shelf: Shelf, given: Given?) {
   added_label = @add_label(ModelLabel {
     product_id: shelf.product_id,
     pieces: each,
-    tag: Tag { ..tag, discount: given else tag.discount },
+    tag,
     id: label_id,
     added_with: tag,
   })
 
   id = merged.int_at("merge_id")
-  if given is some(discount) and not added_label {
-    edit reused =
-      @labels.first_where(label => label.id == label_id) else panic("a reused label keeps its id")
-    reused.overlaid.push((id, discount))
+  if given is some(discount) {
+    edit priced =
+      @labels.first_where(label => label.id == label_id) else panic("a label keeps its id")
+    priced.overlaid.push((id, discount))
   }
 
   @merges.push(ModelMerge {
