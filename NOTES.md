@@ -23,6 +23,7 @@ None.
 11. After an undo, a scan of any barcode still offers every printed price that it offered just before.
 12. Straight after a merge that was given a selling price, a scan offers its label at that price.
 13. A merge changes the price of no other label.
+14. An undo leaves no label selling at a price only because an undone merge gave it.
 
 ## Other rules
 - A counter entry is a product with one sealed pack of one piece, and one label. Until it's merged,
@@ -62,9 +63,10 @@ None.
 - If the merge itself added the label, and that still has the entry's barcode and printed price, the
   entry takes any selling price that the owner has since corrected the label to, whether or not the
   label is removed. A price that was given with a merge isn't a correction.
-- An undo takes back the price that its merge gave to a label that it reused. The label then sells at
-  the latest price that was given by a merge that still stands, or else as it did before any was given.
-  A label that outlives the merge that added it keeps its price.
+- An undo takes back the price that its merge gave, even if that merge added the label. A label that
+  stays sells at the latest price that was given, since its last correction, by a merge that still
+  stands. With none, it sells at its corrected price, or else at the price that it would have been added
+  with had none been given.
 - Once the owner changes a label's barcode or either of its prices, she has corrected it to the selling
   price that she sent, and no undo of an earlier merge changes that. Sending it back as it is doesn't
   count.

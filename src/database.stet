@@ -181,5 +181,16 @@ pub Migrations is db.Schema {
           primary key (label_id, merge_id))
         """,
     ),
+    // Earlier builds took the price that a merge added a label at for the label's base price. If
+    // that merge still has its row, the label hasn't been corrected, so the base is its entry's.
+    db.step(
+      "base_added_labels_on_their_entries",
+      """
+        update given_price set base_price = adder.selling_price
+        from merge_record adder
+        join given_price own on own.label_id = adder.label_id and own.merge_id = adder.id
+        where adder.added_label and adder.label_id = given_price.label_id
+        """,
+    ),
   ]
 }

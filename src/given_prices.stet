@@ -22,7 +22,7 @@ pub fn base_price(given: [GivenPrice], present: Amount) -> Amount {
   given.first()?.base_price else present
 }
 
-// Records that a merge changes a label's selling price. For one that it added, the two are equal.
+// Records that a merge has a label sell at `to`, which with no given price would sell at `from`.
 pub fn add(owner: Owner, edit tx: Tx, merge_id: Int, label_id: Int, from: Amount, to: Amount) {
   base = base_price(of_label(owner, edit tx, label_id), from)
   tx.execute("""

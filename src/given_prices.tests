@@ -1,6 +1,10 @@
 // What a label that several merges share sells at, and what their entries wait at.
 import keys
+import server/db { Schema }
 import server/scenarios
+import server/test_db
+import ./database
+import ./main
 import ./prices { Rupees }
 import ./shop { Entry, owner, with_three_entries }
 
@@ -23,6 +27,12 @@ fn offered() -> List<Text> {
 fn offered_after_undo(merge_id: Int) -> List<Text> {
   expect shop.undo(merge_id).status() == 200
   offered()
+}
+
+// Corrects the label on the pack of 24.
+fn correct(selling: Rupees, printed: Rupees = 48) {
+  id = owner().get("/products/1").int_at("labels.0.id")
+  expect owner().put("/labels/{id}", shop.label_body("333", printed, selling)).status() == 200
 }
 
 // ## Given prices
@@ -51,6 +61,64 @@ test "an undone price doesn't come back with the undo of a later one" {
     expect offered_after_undo(3) == ["pack 46.00", "A 46.00", "C 44.00"]
     expect offered_after_undo(2) == ["A 46.00", "B 47.00", "C 44.00"]
     expect owner().get("/products/1").int_at("packs.size") == 1
+  })
+}
+
+test "a correction outlasts the price of the merge that added a shared label" {
+  with_three_entries((a, b, _) => {
+    _ = (merge(a, 4.50), merge(b))
+    correct(43)
+    expect offered_after_undo(1) == ["pack 43.00", "A 43.00", "C 44.00"]
+  })
+}
+
+// ## A book from an earlier build
+
+// A and then B have been merged with no price, and C waits.
+const two_merges: Sql = """
+  with
+    products as (
+      insert into product (id, name, is_counter_entry)
+      values (1, 'Shampoo', false), (4, 'C', true)),
+    packs as (
+      insert into pack (id, product_id, pieces, is_sealed)
+      values (1, 1, 1, true), (4, 4, 1, true), (setval('pack_id_seq', 5), 1, 24, true)),
+    labels as (
+      insert into label (id, pack_id, barcode, printed_price, selling_price)
+      values (3, 4, '333', 48, 44), (setval('label_id_seq', 4), 5, '333', 48, 46))
+  insert into merge_record (
+    entry_id, entry_pack_id, entry_label_id, name, barcode, printed_price, selling_price, added_at,
+    product_id, pack_id, pieces, label_id, label_pack_id, added_label, added_pack)
+  values
+    (2, 2, 1, 'A', '333', 48, 46, now(), 1, 1, 24, 4, 5, true, true),
+    (3, 3, 2, 'B', '333', 48, 47, now(), 1, 1, 24, 4, 5, false, false)
+  """
+
+// These are the rows that it wrote if A was merged at 4.50, and if B then changed 4.50 to 45.
+const a_gave_slip: Sql = "insert into given_price values (4, 1, 4.50, 4.50)"
+const b_gave_45: Sql = "insert into given_price values (4, 2, 45, 4.50)"
+const sells_at_slip: Sql = "update label set selling_price = 4.50 where id = 4"
+const sells_at_45: Sql = "update label set selling_price = 45 where id = 4"
+
+fn with_earlier_book(rows: [Sql], scene: fn()) {
+  test_db.run(main.main, database.Migrations.steps[..21], inserts: rows, scene)
+}
+
+test "the price that an earlier build added a label at can be taken back" {
+  with_earlier_book([two_merges, a_gave_slip, sells_at_slip], () => {
+    expect offered() == ["pack 4.50", "C 44.00"]
+    expect offered_after_undo(1) == ["pack 46.00", "A 46.00", "C 44.00"]
+    _ = merge(Entry { id: 2, pack_id: 2 })
+    expect offered() == ["pack 46.00", "C 44.00"]
+  })
+}
+
+test "that price doesn't come back with the undo of another that the earlier build gave" {
+  with_earlier_book([two_merges, a_gave_slip, b_gave_45, sells_at_45], () => {
+    _ = merge(Entry { id: 4, pack_id: 4 })
+    expect offered_after_undo(1) == ["pack 45.00", "A 46.00"]
+    expect offered_after_undo(2) == ["pack 46.00", "A 46.00", "B 47.00"]
+    expect offered_after_undo(3) == ["A 46.00", "B 47.00", "C 44.00"]
   })
 }
 

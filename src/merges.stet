@@ -187,6 +187,19 @@ fn merge(owner: Owner, edit tx: Tx, id: Int, wanted: Wanted) -> Merged {
       and any labels.get_or_add(_, _, _, _, _) returned (own, _) { own.id.value == label_id }
   }
 
+  // Her price is recorded beside what the label would sell at had she given none.
+  claim if succeeds and wanted.selling_price is some(selling) {
+    any entries.find(_, entry_id) returned some(found) {
+      any labels.get_or_add(_, _, _, _, _) returned (own, is_added) {
+        any given_prices.add(_, _, given_by, label_id, from, to) returned _ {
+          entry_id == id
+            and (given_by, label_id, to) == (result.merge_id, own.id.value, selling)
+            and from == (if is_added { found.price } else { own.price }).value.selling_price
+        }
+      }
+    }
+  }
+
   // It's recorded as she asked for it, while the orders and listings are still the entry's.
   claim if succeeds {
     any entries.find(_, entry_id) returned some(found) {
@@ -215,7 +228,8 @@ fn merge(owner: Owner, edit tx: Tx, id: Int, wanted: Wanted) -> Merged {
   labeled = Labeled { label_id: carried.id.value, label_pack_id, added_label, added_pack }
   merge_id = merge_records.add(owner, edit tx, entry, into, wanted.pieces, labeled)
   label = if given is some(price) {
-    give_price(owner, edit tx, merge_id, carried, price)
+    without = if added_label { entry.price.value } else { carried.price.value }
+    give_price(owner, edit tx, merge_id, labeled.label_id, without, price)
   } else {
     carried
   }
@@ -228,10 +242,16 @@ fn merge(owner: Owner, edit tx: Tx, id: Int, wanted: Wanted) -> Merged {
   Merged { merge_id, label, listings, orders }
 }
 
-fn give_price(owner: Owner, edit tx: Tx, merge_id: Int, label: Label, price: Price) -> Label {
-  (from, to) = (label.price.value.selling_price, price.selling_price)
-  given_prices.add(owner, edit tx, merge_id, label.id.value, from, to)
-  labels.reprice(owner, edit tx, label.id.value, price)
+fn give_price(
+  owner: Owner,
+  edit tx: Tx,
+  merge_id: Int,
+  label_id: Int,
+  from: Price,
+  to: Price,
+) -> Label {
+  given_prices.add(owner, edit tx, merge_id, label_id, from.selling_price, to.selling_price)
+  labels.reprice(owner, edit tx, label_id, to)
 }
 
 fn save_orders(owner: Owner, edit tx: Tx, into: Pack, orders: [Recounted]) {

@@ -411,11 +411,11 @@ test "an entry takes a correction of its label, and not the price that a later m
   })
 }
 
-test "a label that outlives the merge that added it doesn't fall back to the helper's price" {
+test "a label that outlives the merge that added it goes back to that entry's price, however low" {
   with_book(_ => {
     expect merge(add_entry("333", 48, 4), single, 24, selling: 45).status() == 200
     expect merge(blue, single, 24).status() == 200
-    expect undo(1).status() == 200 and choices("333") == ["1 24 48.00 45.00", "3 1 48.00 4.00"]
+    expect undo(1).status() == 200 and choices("333") == ["1 24 48.00 4.00", "3 1 48.00 4.00"]
   })
 }
 
