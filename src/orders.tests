@@ -1,3 +1,4 @@
+import json
 import keys
 import tasks
 import server/scenarios
@@ -77,5 +78,54 @@ test "an order isn't lost by deleting what it names" {
     expect owner().delete("/orders/{order}").status() == 204
     expect owner().delete("/customers/{shah}").status() == 204
     expect owner().get("/customers").int_at("items.size") == 0
+  })
+}
+
+// ## Saves that say what was read
+
+const single = 1
+
+fn with_was(body: Str, was: Str) -> Text { "{body.trim_suffix("}")},\"was\":{was}}" }
+
+fn read_as(pack_id: Int, pieces: Int) -> Text {
+  json.object().put("pack_id", pack_id).put("pieces", pieces).finish()
+}
+
+test "a helper who read an order before an undo and a new merge doesn't put its old count back" {
+  shop.with_three_entries((a, _, _) => {
+    (raju, shah) = (shop.add_helper("Raju"), shop.add_customer("Mrs Shah"))
+    _ = shop.add_order(shah, a.pack_id, 2)
+    expect shop.merge(a, single, 1).int_at("orders.0.pieces") == 2
+    expect shop.undo(1).status() == 200
+    expect shop.merge(a, single, 24).int_at("orders.0.pieces") == 48
+
+    before = shop.whole_book()
+    for pack_id in [single, a.pack_id] {
+      stale = with_was(order_body(shah, pack_id, 2, every_days: 14), read_as(pack_id, 2))
+      refused = raju.put("/orders/1", stale)
+      expect refused.status() == 409 and refused.text_at("code") == "order_changed"
+      expect raju.put("/orders/9", stale).status() == 404 and shop.whole_book() == before
+    }
+
+    fresh = with_was(order_body(shah, single, 48, every_days: 14), read_as(single, 48))
+    expect raju.put("/orders/1", fresh).body
+      == `{"id":1,"customer_id":1,"pack_id":1,"packs":48,"loose_pieces":0,"pieces":48,"every_days":14}`
+    expect raju.put("/orders/1", order_body(shah, single, 2)).int_at("pieces") == 2
+  })
+}
+
+test "`was` is null or has both of its fields, and a new order takes none" {
+  with_server(() => {
+    (shah, tray) = (shop.add_customer("Mrs Shah"), add_tray())
+    (_, body) = (shop.add_order(shah, tray, 1), order_body(shah, tray, 2))
+    for was in [`{"pack_id":1}`, `{"pieces":30}`, `{"pack_id":1,"pieces":null}`, "30"] {
+      expect owner().put("/orders/1", with_was(body, was)).status() == 400
+    }
+
+    // If a misspelled one were ignored, the save would go unchecked.
+    checked = with_was(body, read_as(tray, 30))
+    expect owner().put("/orders/1", checked.replace("was", "saw")).status() == 400
+    expect owner().post("/orders", checked).status() == 400
+    expect owner().put("/orders/1", with_was(body, "null")).int_at("pieces") == 60
   })
 }
