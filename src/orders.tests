@@ -129,3 +129,70 @@ test "`was` is null or has both of its fields, and a new order takes none" {
     expect owner().put("/orders/1", with_was(body, "null")).int_at("pieces") == 60
   })
 }
+
+// So much of a pack of 1 or of 2, whose id is its size. Many of these come to the same pieces.
+type OneOrTwo = Int where 1 <= it <= 2
+type Loose = Int where 0 <= it <= 2
+data Counted { pack: OneOrTwo, packs: OneOrTwo, loose: Loose }
+
+fn Counted.pieces(self) -> Int { @packs * @pack + @loose }
+fn Counted.body(self, every_days: Int) -> Text { order_body(1, @pack, @packs, @loose, every_days) }
+
+test "a save with `was` happens just if the order still has that pack and those pieces" (
+  seen: Counted,
+  saved_since: [Counted; 6],
+  sent: Counted,
+) {
+  set_time_limit(5m)
+  with_server(() => {
+    (shah, eggs) = (shop.add_customer("Mrs Shah"), shop.add_product("Eggs"))
+    for size in [1, 2] { expect shop.add_pack(eggs, size, is_sealed: false) == size }
+    _ = shop.add_order(shah, 1, 1)
+
+    for present in saved_since {
+      expect owner().put("/orders/1", present.body(7)).status() == 200
+      before = shop.whole_book()
+      saved = owner().put("/orders/1", with_was(sent.body(14), read_as(seen.pack, seen.pieces())))
+      after = shop.whole_book()
+      if (present.pack, present.pieces()) == (seen.pack, seen.pieces()) {
+        expect saved.body == owner().put("/orders/1", sent.body(14)).body
+        expect after == shop.whole_book() and after != before
+      } else {
+        expect saved.status() == 409 and saved.text_at("code") == "order_changed"
+        expect after == before
+      }
+    }
+  })
+}
+
+test "of two helpers who recount an order that both have read, only one does" {
+  with_server(() => {
+    (shah, tray) = (shop.add_customer("Mrs Shah"), add_tray())
+    _ = shop.add_order(shah, tray, 1)
+    helpers = [shop.add_helper("Raju"), shop.add_helper("Meena")]
+    statuses = simulate(only: [], () => tasks.map_index(2, i => {
+      helpers[i].put("/orders/1", with_was(order_body(shah, tray, 2 + i), read_as(tray, 30)))
+        .status()
+    }))
+
+    expect statuses.sorted() == [200, 409]
+    expect statuses[owner().get("/orders").int_at("items.0.packs") - 2] == 200
+  })
+}
+
+test "a save with `was` that races an undo and a new merge never cuts the order" {
+  shop.with_three_entries((a, _, _) => {
+    (raju, shah) = (shop.add_helper("Raju"), shop.add_customer("Mrs Shah"))
+    _ = (shop.add_order(shah, a.pack_id, 2), shop.merge(a, single, 1))
+    body = with_was(order_body(shah, single, 2, every_days: 14), read_as(single, 2))
+    statuses = simulate(only: [], () => tasks.map_index(2, i => {
+      if i == 0 { return raju.put("/orders/1", body).status() }
+      expect shop.undo(1).status() == 200
+      shop.merge(a, single, 24).status()
+    }))
+
+    listed = raju.get("/orders")
+    expect statuses is [200 | 409, 200] and listed.int_at("items.0.pieces") == 48
+    expect listed.int_at("items.0.every_days") == if statuses[0] == 200 { 14 } else { 7 }
+  })
+}
