@@ -24,6 +24,7 @@ None.
 12. Straight after a merge that was given a selling price, a scan offers its label at that price.
 13. A merge changes the price of no other label.
 14. An undo leaves no label selling at a price only because an undone merge gave it.
+15. A save with `was` changes nothing unless the order still has that pack and those pieces.
 
 ## Other rules
 - A counter entry is a product with one sealed pack of one piece, and one label. Until it's merged,
@@ -32,6 +33,8 @@ None.
   price is offered at once, even if it's 0, since a customer is waiting. It's marked `is_counter_entry`.
 - Helpers may see what suppliers charge, and may change or delete any regular order. The book doesn't
   keep what an order was before such a change.
+- A save's `was` is compared before its customer and pack are looked up, so `order_changed` comes before
+  their refusals. The same pieces match however they're split into packs and loose ones.
 - Only a counter entry can be merged, and not into another entry. For something really new, the owner
   adds the product and its pack first. After a merge, the entry and its pack are gone.
 - When the entry and the chosen pack differ in size, orders go to the chosen pack. The label and the

@@ -607,6 +607,10 @@ fn set_up_shop(name: Str) -> Customer {
   discounted = `{"name":"soap","barcode":"892","printed_price":35,"selling_price":34}`
   expect helper.post("/entries", discounted).status() == 201
   expect helper.get("/scan?barcode=890").status() == 200
+  fortnightly = shop.order_body(customer, tray, 2, every_days: 14)
+  order = shop.add_order(customer, tray, 2)
+  expect helper.put("/orders/{order}", shop.with_was(fortnightly, shop.read_as(tray, 60))).status()
+    == 200
   expect owner().get("/entries/{waiting.id}/merge?pack_id={tray}&pieces=1").status() == 200
   expect shop.undo(shop.merge(merged, tray, 6).int_at("merge_id")).status() == 200
   expect shop.preview(merged, strip, 12, selling: 25).status() == 200

@@ -1,8 +1,9 @@
 // Customers, and their regular orders. Each order is for so much of one pack, every so many days.
 import error
+import format { Flat }
 import json { Json }
 import sql { Row }
-import server/db { Page, Tx }
+import server/db { Db, Page, Tx }
 import server/http { Created }
 import server/row
 import server/row_ids { Id }
@@ -65,6 +66,8 @@ fn orders() -> sql.Rows<Order> {
     """
 }
 
+fn find(edit tx: Tx, id: Int) -> Order? { tx.find<Order>(orders(), id) }
+
 pub fn of_pack(edit tx: Tx, pack_id: Int) -> List<Order> {
   tx.all<Order>("select * from {orders()} where pack_id = {pack_id} order by id")
 }
@@ -109,10 +112,32 @@ fn add_order(writer: Writer, edit tx: Tx, new: NewOrder) -> Created<Order> {
     returning id
     """))
 
-  Created(row.required(tx.find<Order>(orders(), id)))
+  Created(row.required(find(edit tx, id)))
 }
 
-fn replace_order(writer: Writer, edit tx: Tx, id: Int, new: NewOrder) -> Order {
+// An order as its sender read it. An undo and a new merge can recount one on the same pack.
+data Seen { pack_id: Int, pieces: Int }
+data Replacement is Json { new: Flat<NewOrder>, was: Seen? }
+
+fn replace_order(writer: Writer, edit tx: Tx, id: Int, sent: Replacement) -> Order {
+  // With `was`, it writes nothing unless this order was found with that pack and those pieces.
+  claim before Db.write {
+    if sent.was is some(seen) {
+      any find(_, order_id) returned some(found) {
+        order_id == id and found.pack_id == seen.pack_id and found.pieces == seen.pieces
+      }
+    }
+  }
+
+  // This comes first, since the pack that was read may be gone.
+  if sent.was is some(seen) {
+    present = error.found(find(edit tx, id))
+    if present.pack_id != seen.pack_id or present.pieces != seen.pieces {
+      fail error.conflict("the order has changed since it was read", code: "order_changed")
+    }
+  }
+
+  new = sent.new.value
   new.validate(edit tx)
   tx.must_change("""
     update {access.orders_to_edit(writer)}
@@ -121,7 +146,7 @@ fn replace_order(writer: Writer, edit tx: Tx, id: Int, new: NewOrder) -> Order {
     where id = {id}
     """)
 
-  row.required(tx.find<Order>(orders(), id))
+  row.required(find(edit tx, id))
 }
 
 fn delete_order(writer: Writer, edit tx: Tx, id: Int) {

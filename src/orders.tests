@@ -1,8 +1,7 @@
-import json
 import keys
 import tasks
 import server/scenarios
-import ./shop { order_body, owner, with_server }
+import ./shop { order_body, owner, read_as, with_server, with_was }
 
 with scenarios, Keys, keys.KeyChecks = shop.secrets()
 
@@ -84,12 +83,6 @@ test "an order isn't lost by deleting what it names" {
 // ## Saves that say what was read
 
 const single = 1
-
-fn with_was(body: Str, was: Str) -> Text { "{body.trim_suffix("}")},\"was\":{was}}" }
-
-fn read_as(pack_id: Int, pieces: Int) -> Text {
-  json.object().put("pack_id", pack_id).put("pieces", pieces).finish()
-}
 
 test "a helper who read an order before an undo and a new merge doesn't put its old count back" {
   shop.with_three_entries((a, _, _) => {

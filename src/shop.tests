@@ -102,6 +102,12 @@ pub fn order_body(
   ids.put("packs", packs).put("loose_pieces", loose_pieces).put("every_days", every_days).finish()
 }
 
+pub fn with_was(body: Str, was: Str) -> Text { "{body.trim_suffix("}")},\"was\":{was}}" }
+
+pub fn read_as(pack_id: Int, pieces: Int) -> Text {
+  json.object().put("pack_id", pack_id).put("pieces", pieces).finish()
+}
+
 pub fn add_order(customer_id: Int, pack_id: Int, packs: Int, every_days: Int = 7) -> Int {
   owner().post("/orders", order_body(customer_id, pack_id, packs, 0, every_days)).int_at("id")
 }
