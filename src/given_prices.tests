@@ -64,11 +64,54 @@ test "an undone price doesn't come back with the undo of a later one" {
   })
 }
 
+// ## Corrections
+
 test "a correction outlasts the price of the merge that added a shared label" {
   with_three_entries((a, b, _) => {
     _ = (merge(a, 4.50), merge(b))
     correct(43)
     expect offered_after_undo(1) == ["pack 43.00", "A 43.00", "C 44.00"]
+  })
+}
+
+test "a removed label's correction goes to the entry, even if another merge added the label" {
+  with_three_entries((a, b, _) => {
+    _ = (merge(a), merge(b), offered_after_undo(1))
+    correct(45)
+    expect shop.undo(2).json_at("entry.selling_price") == "45.00"
+    expect offered() == ["A 46.00", "B 45.00", "C 44.00"]
+    expect owner().get("/products/1").int_at("packs.size") == 1
+  })
+}
+
+test "only the entry whose undo removes the label takes its correction, and not a later given price" {
+  with_three_entries((a, b, c) => {
+    _ = (merge(a), merge(b), offered_after_undo(1))
+    correct(45)
+    _ = merge(c, 40)
+    expect offered_after_undo(2) == ["pack 40.00", "A 46.00", "B 47.00"]
+    expect offered_after_undo(3) == ["A 46.00", "B 47.00", "C 45.00"]
+  })
+}
+
+test "an entry takes a correction that was made before its merge, if the undo removes the label" {
+  with_three_entries((a, _, _) => {
+    _ = merge(a)
+    correct(46, printed: 50)
+    expect offered_after_undo(1) == ["pack 46.00", "A 46.00", "B 47.00", "C 44.00"]
+    correct(45)
+    expect offered_after_undo(merge(a)) == ["A 45.00", "B 47.00", "C 44.00"]
+    expect owner().get("/products/1").int_at("packs.size") == 1
+  })
+}
+
+test "a correction back to a label's first price counts, but sending it as it is doesn't" {
+  (first_sent, waits_at) = each((Rupees(45), "B 46.00"), (Rupees(46), "B 47.00"))
+  with_three_entries((a, b, _) => {
+    _ = (merge(a), merge(b), offered_after_undo(1))
+    correct(first_sent)
+    correct(46)
+    expect offered_after_undo(2) == ["A 46.00", waits_at, "C 44.00"]
   })
 }
 
