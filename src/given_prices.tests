@@ -29,9 +29,14 @@ fn offered_after_undo(merge_id: Int) -> List<Text> {
   offered()
 }
 
-// Corrects the label on the pack of 24.
+// These are all on the pack of 24.
+fn label_ids() -> List<Int> {
+  shown = owner().get("/products/1")
+  List.filled_by(shown.int_at("labels.size"), i => shown.int_at("labels.{i}.id"))
+}
+
 fn correct(selling: Rupees, printed: Rupees = 48) {
-  id = owner().get("/products/1").int_at("labels.0.id")
+  id = label_ids()[0]
   expect owner().put("/labels/{id}", shop.label_body("333", printed, selling)).status() == 200
 }
 
@@ -182,6 +187,7 @@ data History {
   label_id: Int? = none,
   next_price: Rupees = 0,
   taken_back: List<Rupees> = [],
+  corrected: Map<Int, Rupees> = Map(),  // These are the labels that no merge has priced since.
 }
 
 fn History.new_price(edit self) -> Rupees { replace(edit @next_price, @next_price + 1) }
@@ -190,12 +196,19 @@ fn History.merge(edit self, which: Which, gives_price: Bool) {
   given = if gives_price { some(@new_price()) } else { none }
   merged = shop.merge(@entries[which], 1, 24, given)
   @standing[which] = Standing { merge_id: merged.int_at("merge_id"), given }
-  @label_id = merged.int_at("label.id")
+  id = merged.int_at("label.id")
+  @label_id = id
+  if gives_price { _ = @corrected.swap_remove(id) }
 }
 
 fn History.correct(edit self, printed: Rupees) {
   id = @label_id else return
-  _ = owner().put("/labels/{id}", shop.label_body("333", printed, @new_price()))
+  if not label_ids().has(id) { return }
+  price = @new_price()
+  reply = owner().put("/labels/{id}", shop.label_body("333", printed, price))
+  if reply.status() == 409 { return }  // The pack has another label at that printed price.
+  expect reply.status() == 200
+  @corrected[id] = price
 }
 
 fn History.undo(edit self, which: Which) {
@@ -203,13 +216,17 @@ fn History.undo(edit self, which: Which) {
   if undone.given is some(price) { @taken_back.push(price) }
   after = offered_after_undo(undone.merge_id)
   for price in @taken_back { expect not has_price(after, price) }
+  for _, price in @corrected { expect has_price(after, price) }
+
+  remaining = label_ids()
+  @corrected.retain((id, _) => remaining.has(id))
 }
 
 fn has_price(choices: [Text], price: Rupees) -> Bool {
   choices.any(choice => choice.ends_with(" {price}"))
 }
 
-test "no undo leaves a price on offer that the owner has taken back" (steps: [Step; 16]) {
+test "no undo leaves an undone price on offer, or loses a corrected one" (steps: [Step; 16]) {
   set_time_limit(5m)
   with_three_entries((a, b, c) => {
     var history = History { entries: [a, b, c] }

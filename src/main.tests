@@ -374,9 +374,13 @@ fn Model.take_label_back(edit self, merge: ModelMerge) {
   if @labels.find_where(label => label.id == merge.label_id) is some(at)
       and @labels[at].added_with is some(original)
       and @labels[at].tag.reads_like(original) {
-    if merge.added_label and @labels[at].is_corrected { tag.discount = @labels[at].tag.discount }
     is_needed = @merges.any(other => other.label_id == merge.label_id and not other.is_undone)
-    if original.reads_like(merge.tag) and not is_needed { _ = @labels.remove(at) }
+    is_removed = original.reads_like(merge.tag) and not is_needed
+    if (merge.added_label or is_removed) and @labels[at].is_corrected {
+      tag.discount = @labels[at].tag.discount
+    }
+
+    if is_removed { _ = @labels.remove(at) }
   }
 
   expect @add_label(ModelLabel { product_id: merge.entry.id, pieces: 1, tag })
