@@ -25,6 +25,8 @@ None.
 13. A merge changes the price of no other label.
 14. An undo leaves no label selling at a price only because an undone merge gave it.
 15. A save with `was` changes nothing unless the order still has that pack and those pieces.
+16. If the owner corrected a label, and no merge has priced it since, an undo leaves that selling price
+    in the scan.
 
 ## Other rules
 - A counter entry is a product with one sealed pack of one piece, and one label. Until it's merged,
@@ -63,9 +65,10 @@ None.
 - An undo removes the label that its merge added or reused only if some merge added it, it still has
   the barcode and printed price that it was added with, those are the entry's, and every other merge
   that added or reused it has been undone.
-- If the merge itself added the label, and that still has the entry's barcode and printed price, the
-  entry takes any selling price that the owner has since corrected the label to, whether or not the
-  label is removed. A price that was given with a merge isn't a correction.
+- If the owner has corrected that label, the entry takes the selling price that she last corrected it
+  to in two cases: the undo removes the label, whichever merge added it; or the merge itself added the
+  label, and that still has the entry's barcode and printed price. Other waiting entries keep their
+  prices. A price that was given with a merge isn't a correction.
 - An undo takes back the price that its merge gave, even if that merge added the label. A label that
   stays sells at the latest price that was given, since its last correction, by a merge that still
   stands. With none, it sells at its corrected price, or else at the price that it would have been added

@@ -216,3 +216,10 @@ pub type GivenPrices {}
 GivenPrices is tables.Shared { name = "given_price" }
 
 pub fn given_prices(_: Owner) -> sql.Writable<GivenPrices, sql.Everyone> { GivenPrices.rows() }
+
+pub type CorrectedPrices {}
+CorrectedPrices is tables.Shared { name = "corrected_price" }
+
+pub fn corrected_prices(_: Owner) -> sql.Writable<CorrectedPrices, sql.Everyone> {
+  CorrectedPrices.rows()
+}

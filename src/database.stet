@@ -192,5 +192,30 @@ pub Migrations is db.Schema {
         where adder.added_label and adder.label_id = given_price.label_id
         """,
     ),
+    // Earlier builds recorded no corrections, which only matter on a label that a merge added. One
+    // has been corrected if its base price isn't its entry's, if a merge knew it by another barcode
+    // or printed price, or if it has outlived all of its merges. A base price that an undone merge
+    // left behind looks the same, so that counts too.
+    db.step(
+      "create_corrected_price",
+      """
+        create table corrected_price (
+          label_id bigint primary key,
+          selling_price numeric(10, 2) not null);
+        insert into corrected_price (label_id, selling_price)
+        select label.id, base.price
+        from label
+        join merge_record adder on adder.label_id = label.id and adder.added_label
+        cross join lateral (
+          select coalesce(min(base_price), label.selling_price) as price
+          from given_price where label_id = label.id) base
+        where base.price <> adder.selling_price
+          or exists (
+            select 1 from merge_record
+            where label_id = label.id
+              and (barcode, printed_price) <> (label.barcode, label.printed_price))
+          or not exists (select 1 from merge_record where label_id = label.id and not is_undone)
+        """,
+    ),
   ]
 }

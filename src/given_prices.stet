@@ -1,5 +1,5 @@
-// The selling prices that were given with merges, so that an undo can tell them from the owner's
-// corrections. Each is kept until its merge is undone, or she corrects its label.
+// The selling prices that the owner has given to labels, so that an undo can tell those that came
+// with merges from her corrections. A merge's is kept until it's undone, or she corrects its label.
 import sql { Row }
 import server/db { Tx }
 import ./access { Owner }
@@ -17,14 +17,9 @@ pub fn of_label(owner: Owner, edit tx: Tx, label_id: Int) -> List<GivenPrice> {
   )
 }
 
-// Returns the base price of a label that has these given prices, and now sells at `present`.
-pub fn base_price(given: [GivenPrice], present: Amount) -> Amount {
-  given.first()?.base_price else present
-}
-
 // Records that a merge has a label sell at `to`, which with no given price would sell at `from`.
 pub fn add(owner: Owner, edit tx: Tx, merge_id: Int, label_id: Int, from: Amount, to: Amount) {
-  base = base_price(of_label(owner, edit tx, label_id), from)
+  base = of_label(owner, edit tx, label_id).first()?.base_price else from
   tx.execute("""
     insert into {access.given_prices(owner)} (label_id, merge_id, selling_price, base_price)
     values ({label_id}, {merge_id}, {to}, {base})
@@ -37,6 +32,18 @@ pub fn remove(owner: Owner, edit tx: Tx, merge_id: Int, label_id: Int) {
   )
 }
 
-pub fn remove_all(owner: Owner, edit tx: Tx, label_id: Int) {
+// A correction replaces every price that the label was given before it.
+pub fn add_correction(owner: Owner, edit tx: Tx, label_id: Int, selling: Amount) {
   tx.execute("delete from {access.given_prices(owner)} where label_id = {label_id}")
+  tx.execute("""
+    insert into {access.corrected_prices(owner)} (label_id, selling_price)
+    values ({label_id}, {selling})
+    on conflict (label_id) do update set selling_price = excluded.selling_price
+    """)
+}
+
+pub fn last_correction(owner: Owner, edit tx: Tx, label_id: Int) -> Amount? {
+  tx.one<Amount>(
+    "select selling_price from {access.corrected_prices(owner)} where label_id = {label_id}"
+  )
 }

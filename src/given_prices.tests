@@ -170,6 +170,50 @@ test "that price doesn't come back with the undo of another that the earlier bui
   })
 }
 
+const a_is_undone: Sql = """
+  with
+    products as (insert into product (id, name, is_counter_entry) values (2, 'A', true)),
+    packs as (insert into pack (id, product_id, pieces, is_sealed) values (2, 2, 1, true)),
+    labels as (insert into label values (1, 2, '333', 48, 46))
+  update merge_record set is_undone = true where id = 1
+  """
+
+test "a correction that an earlier build saved goes to the entry, even from under a given price" {
+  with_earlier_book(
+    [two_merges, sells_at_45, "insert into given_price values (4, 2, 45, 43)"],
+    () => {
+      expect offered_after_undo(1) == ["pack 45.00", "A 43.00", "C 44.00"]
+      expect offered_after_undo(2) == ["A 43.00", "B 43.00", "C 44.00"]
+    },
+  )
+}
+
+test "a price that an earlier build's undo left behind stays, and counts as a correction" {
+  with_earlier_book([two_merges, sells_at_slip, a_is_undone], () => {
+    expect offered() == ["pack 4.50", "A 46.00", "C 44.00"]
+    expect offered_after_undo(2) == ["A 46.00", "B 4.50", "C 44.00"]
+  })
+}
+
+test "an earlier build's label that's as it was added isn't taken for a corrected one" {
+  with_earlier_book([two_merges, a_is_undone], () => {
+    expect offered_after_undo(2) == ["A 46.00", "B 47.00", "C 44.00"]
+  })
+}
+
+test "an earlier build's label that has outlived its merges was corrected, whatever its prices" {
+  with_earlier_book([two_merges, "update merge_record set is_undone = true"], () => {
+    expect offered_after_undo(merge(Entry { id: 4, pack_id: 4 })) == ["C 46.00"]
+  })
+}
+
+test "so was one that a merge reused while it had another printed price" {
+  with_earlier_book([two_merges, "update merge_record set printed_price = 50 where id = 2"], () => {
+    _ = (merge(Entry { id: 4, pack_id: 4 }), offered_after_undo(1), offered_after_undo(2))
+    expect offered_after_undo(3) == ["A 46.00", "B 47.00", "C 46.00"]
+  })
+}
+
 // ## Any history of one barcode
 
 type Which = Int where 0 <= it <= 2

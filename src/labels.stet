@@ -95,7 +95,10 @@ fn correct_label(owner: Owner, edit tx: Tx, id: Int, new: NewLabel) -> Label {
     """))
 
   // No undo may overwrite this, least of all with a price that's above the new printed one.
-  if corrected != before { given_prices.remove_all(owner, edit tx, id) }
+  if corrected != before {
+    given_prices.add_correction(owner, edit tx, id, price.selling_price)
+  }
+
   corrected
 }
 

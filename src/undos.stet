@@ -41,6 +41,16 @@ fn undo_merge(owner: Owner, edit tx: Tx, id: Int) -> Undone {
     }
   }
 
+  // Nor does it lose a correction, since the entry then has the label's last one.
+  claim before labels.delete_label(_, _, deleted) {
+    any given_prices.last_correction(_, _, label_id) returned corrected {
+      any restore_entry(_, _, record, price) returned _ {
+        label_id == deleted
+          and price.selling_price == (corrected else record.price.value.selling_price)
+      }
+    }
+  }
+
   merge = error.found(tx.find_for_update<Record>(access.merge_records(owner), id))
   if merge.is_undone {
     fail error.conflict("that merge has been undone", code: "already_undone")
@@ -49,13 +59,21 @@ fn undo_merge(owner: Owner, edit tx: Tx, id: Int) -> Undone {
   tx.must_change("update {access.merge_records(owner)} set is_undone = true where id = {id}")
 
   label = tx.find<Label>(access.labels(), merge.labeled.label_id)
+  users = merge_records.of_label(owner, edit tx, merge.labeled.label_id)
   given = given_prices.of_label(owner, edit tx, merge.labeled.label_id)
-  restore_entry(owner, edit tx, merge, restored_price(merge, label, given))
+  price = if label is some(found) {
+    corrected = given_prices.last_correction(owner, edit tx, found.id.value)
+    restored_price(merge, found, users, corrected)
+  } else {
+    merge.price.value
+  }
+
+  restore_entry(owner, edit tx, merge, price)
   left_orders = take_back_orders(owner, edit tx, merge)
   left_listings = take_back_listings(owner, edit tx, merge)
 
   if label is some(found) {
-    if removes_label(merge, found, merge_records.of_label(owner, edit tx, found.id.value)) {
+    if removes_label(merge, found, users) {
       labels.delete_label(owner, edit tx, found.id.value)
     } else if price_without(merge.id, given) is some(selling) {
       _ = labels.reprice(owner, edit tx, found.id.value, earlier_price(found, selling))
@@ -181,24 +199,21 @@ spec fn reads_as(label: Label, merge: Record) -> Bool {
     == (merge.barcode, merge.price.value.printed_price)
 }
 
-// The owner may have corrected the selling price on the label that was made from the entry's. A
-// price that was given with a merge isn't a correction.
-fn restored_price(merge: Record, label: Label?, given: [GivenPrice]) -> Price {
+// `corrected` is the selling price that the owner last corrected the label to. The entry takes it
+// if the label was made from the entry's own, or goes with this undo.
+fn restored_price(merge: Record, label: Label, users: [Record], corrected: Amount?) -> Price {
   claim result.printed_price == merge.price.value.printed_price
   claim result.selling_price
-    == if label is some(found)
-        and merge.labeled.added_label
-        and reads_as(found, merge)
-        and not (any one in given { one.merge_id == merge.id }) {
-          if given.is_empty() { found.price.value.selling_price } else { given[0].base_price }
+    == if (merge.labeled.added_label and reads_as(label, merge))
+        or removes_label(merge, label, users) {
+          corrected else merge.price.value.selling_price
         } else {
           merge.price.value.selling_price
         }
 
-  // A correction would have removed the price that this merge gave.
-  if given.any(one => one.merge_id == merge.id) { return merge.price.value }
-  if label is some(found) and is_as_added_by(found, merge) {
-    return earlier_price(found, given_prices.base_price(given, found.price.value.selling_price))
+  if corrected is some(selling)
+      and (is_as_added_by(label, merge) or removes_label(merge, label, users)) {
+    return earlier_price(label, selling)
   }
 
   merge.price.value
@@ -226,7 +241,7 @@ fn price_without(merge_id: Int, given: [GivenPrice]) -> Amount? {
 
 fn earlier_price(label: Label, selling: Amount) -> Price {
   Price.of(label.price.value.printed_price, selling)
-    else panic("a label loses its given prices when its printed price is corrected")
+    else panic("correcting a label's printed price replaces all of its recorded prices")
 }
 
 // `users` are all the merges that added or reused the label, including this one.

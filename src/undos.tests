@@ -243,13 +243,13 @@ test "a label that two merges share stays until both are undone" {
   })
 }
 
-test "a shared label's new selling price goes only to the entry that it was made from" {
+test "a shared label's new selling price goes to the entry that it was made from, and to the last" {
   with_book(_ => {
     merged = merge(blue, single, 24)
     expect merge(add_entry("333", 48, 40), single, 24).status() == 200
     correct_label(merged, label_body("333", 48, 45))
     expect undo(1).json_at("entry.selling_price") == "45.00"
-    expect undo(2).json_at("entry.selling_price") == "40.00"
+    expect undo(2).json_at("entry.selling_price") == "45.00"
   })
 }
 
@@ -407,7 +407,8 @@ test "an entry takes a correction of its label, and not the price that a later m
 
     expect undo(first).status() == 200 and undo(second).status() == 200
     waiting = if is_corrected { "2 1 48.00 44.00" } else { "2 1 48.00 48.00" }
-    expect choices("333") == [waiting, "3 1 48.00 4.00"]
+    other = if is_corrected and second == 2 { "3 1 48.00 44.00" } else { "3 1 48.00 4.00" }
+    expect choices("333") == [waiting, other]
   })
 }
 
