@@ -100,6 +100,25 @@ test "the same pieces go back however they're counted, but not from another pack
   })
 }
 
+test "an undo leaves an order and a listing that a later merge has moved" {
+  shop.with_three_entries((a, b, _) => {
+    _ = add_order(shop.add_customer("Mrs Shah"), a.pack_id, 2)
+    _ = shop.add_listing(shop.add_supplier("Mehta"), a.pack_id, 10, 400)
+    expect merge(a, single, 24).status() == 200
+    expect owner().put("/orders/1", shop.order_body(shah, b.pack_id, 2)).status() == 200
+    expect owner().put("/listings/1", shop.listing_body(mehta, b.pack_id, 10, 400)).status() == 200
+    expect merge(b, single, 24).status() == 200
+
+    expect ids(undo(1)) == [[], [], [1], [1]] and all_orders() == [(1, single, 48)]
+    expect owner().get("/listings").json_at("items")
+      == `[{"id":1,"supplier_id":1,"pack_id":5,"packs":10,"pieces":240,"cost":400.00}]`
+
+    expect ids(undo(2)) == [[1], [1], [], []] and all_orders() == [(1, b.pack_id, 2)]
+    expect owner().get("/listings").json_at("items")
+      == `[{"id":1,"supplier_id":1,"pack_id":3,"packs":10,"pieces":10,"cost":400.00}]`
+  })
+}
+
 test "an undo doesn't touch a larger order from an earlier merge, which can still only be reduced" {
   with_book(_ => {
     older = add_order(shah, single, 1)
