@@ -59,7 +59,7 @@ type Age = oldest | newest
 type Pick = Int where 0 <= it <= 5
 
 // What somebody does to a merge's label, or to the first order and listing that it moved.
-type Correction = recount | change_terms | delete_both | relabel(Tag) | delete_label
+type Correction = recount | change_terms | delete_both | relabel(Tag) | delete_label | merge_anew
 
 type Step =
   | enter(Tag, Counts)      // It gets an order and a listing for each count.
@@ -104,7 +104,7 @@ data ModelListing {
 
 data ModelPack { id: Int, product_id: Int, pieces: Int }
 
-// `moved` has the entry's orders, which are numbered alike with its listings.
+// `moved` has the entry's orders. Each was added with a listing of the same number.
 data ModelMerge {
   id: Int,
   entry: Entry,
@@ -115,6 +115,7 @@ data ModelMerge {
   label_pack_id: Int,
   added_label: Bool,
   moved: List<ModelOrder>,
+  moved_listings: List<ModelListing>,
   is_undone: Bool = false,
 }
 
@@ -205,6 +206,7 @@ fn Model.merge(edit self, age: Age, each: Int, shelf: Shelf, given: Given?) {
   }
 
   moved = @orders.filter(order => order.pack_id == entry.pack_id)
+  moved_listings = @listings.filter(listing => listing.pack_id == entry.pack_id)
   for edit order in @orders {
     if order.pack_id != entry.pack_id { continue }
     order.pack_id = pack_id
@@ -244,6 +246,7 @@ fn Model.merge(edit self, age: Age, each: Int, shelf: Shelf, given: Given?) {
     label_pack_id,
     added_label,
     moved,
+    moved_listings,
   })
 }
 
@@ -270,7 +273,32 @@ fn Model.correct(edit self, pick: Int, correction: Correction) {
     }
     :recount => @rewrite(merge, extra_packs: 1)
     :change_terms => @rewrite(merge, extra_packs: 0)
+    :merge_anew => @merge_anew(merge)
   }
+}
+
+// Moves the order and the listing to a new entry, whose merge puts them just where this one did.
+fn Model.merge_anew(edit self, merge: ModelMerge) {
+  was = merge.moved.first() else return
+  if not @orders.any(order => order.id == was.id) { return }
+  @enter(owner(), merge.tag, [])
+  entry = copy @waiting[@waiting.size - 1]
+
+  for edit order in @orders {
+    if order.id != was.id { continue }
+    order = ModelOrder { ..order, pack_id: entry.pack_id, pieces: was.pieces }
+    body = shop.order_body(order.customer_id, order.pack_id, order.pieces, 0, order.every_days)
+    expect owner().put("/orders/{order.id}", body).status() == 200
+  }
+
+  for edit lot in @listings {
+    if lot.id != was.id { continue }
+    lot = ModelListing { ..lot, product_id: entry.id, pack_id: entry.pack_id, pieces: was.pieces }
+    body = shop.listing_body(lot.supplier_id, lot.pack_id, lot.pieces, lot.cost)
+    expect owner().put("/listings/{lot.id}", body).status() == 200
+  }
+
+  @merge(:newest, merge.each, merge.shelf, none)
 }
 
 fn Model.relabel(edit self, id: Int, tag: Tag) {
@@ -317,7 +345,8 @@ fn Model.undo(edit self, pick: Int) {
   if @merges.is_empty() { return }
   at = pick % @merges.size
   merge = copy @merges[at]
-  undone = undo_without_harm(merge)
+  later = @merges[at + 1..].filter(other => not other.is_undone)
+  undone = undo_without_harm(merge, later)
   if merge.is_undone {
     expect undone.status() == 409 and undone.text_at("code") == "already_undone"
     return
@@ -326,7 +355,7 @@ fn Model.undo(edit self, pick: Int) {
   @merges[at].is_undone = true
   @waiting.push(merge.entry)
   @waiting.sort_by(entry => entry.id)
-  @take_back(merge, undone)
+  @take_back(merge, later, undone)
   @take_label_back(merge)
 
   // The model's orders only go to packs that the shop started with.
@@ -339,12 +368,14 @@ fn Model.undo(edit self, pick: Int) {
   }
 }
 
-fn Model.take_back(edit self, merge: ModelMerge, undone: Reply) {
+fn Model.take_back(edit self, merge: ModelMerge, later: [ModelMerge], undone: Reply) {
   var orders = List<Int>(), listings = List<Int>()
   var left_orders = List<Int>(), left_listings = List<Int>()
   for was in merge.moved {
     if edit @orders.first_where(order => order.id == was.id) is some(order) {
-      if order.pack_id == @shelf_ids[Int(merge.shelf)] and order.pieces == was.pieces * merge.each {
+      if order.pack_id == @shelf_ids[Int(merge.shelf)]
+          and order.pieces == was.pieces * merge.each
+          and not later.any(other => other.moved.any(its => its.id == was.id)) {
         order.pack_id = was.pack_id
         order.pieces = was.pieces
         orders.push(was.id)
@@ -352,9 +383,13 @@ fn Model.take_back(edit self, merge: ModelMerge, undone: Reply) {
         left_orders.push(was.id)
       }
     }
+  }
 
+  for was in merge.moved_listings {
     if edit @listings.first_where(lot => lot.id == was.id) is some(lot) {
-      if lot.pack_id == merge.label_pack_id and lot.pieces == was.pieces * merge.each {
+      if lot.pack_id == merge.label_pack_id
+          and lot.pieces == was.pieces * merge.each
+          and not later.any(other => other.moved_listings.any(its => its.id == was.id)) {
         lot.product_id = merge.entry.id
         lot.pack_id = was.pack_id
         lot.pieces = was.pieces
@@ -395,8 +430,8 @@ fn offered_prices() -> List<Text> {
 }
 
 // Whatever the rules make of it, an undo loses no order, listing or printed price, and changes no
-// order or listing that its merge didn't move.
-fn undo_without_harm(merge: ModelMerge) -> Reply {
+// order or listing that its merge didn't move, or that a later merge that still stands has moved.
+fn undo_without_harm(merge: ModelMerge, later: [ModelMerge]) -> Reply {
   (before, prices) = (orders_and_listings(), offered_prices())
   undone = shop.undo(merge.id)
   (after, still_offered) = (orders_and_listings(), offered_prices())
@@ -404,15 +439,22 @@ fn undo_without_harm(merge: ModelMerge) -> Reply {
   expect prices.all(price => still_offered.has(price))
   expect after.map(row => row[0]) == before.map(row => row[0])
   for i, row in after {
-    if not merge.moved.any(was => row[0] == "{was.id}") { expect row == before[i] }
+    if row == before[i] { continue }
+    expect merge.has_moved(row[0]) and not later.any(other => other.has_moved(row[0]))
   }
 
   undone
 }
 
+// Each row begins with a name, such as "order 1".
 fn orders_and_listings() -> List<List<Text?>> {
-  test_db.rows("select * from regular_order order by id")
-    + test_db.rows("select * from listing order by id")
+  test_db.rows("select 'order ' || id, * from regular_order order by id")
+    + test_db.rows("select 'listing ' || id, * from listing order by id")
+}
+
+fn ModelMerge.has_moved(self, name: Text?) -> Bool {
+  @moved.any(was => name == "order {was.id}")
+    or @moved_listings.any(was => name == "listing {was.id}")
 }
 
 fn Model.toggle_seal(edit self, shelf: Shelf) {
