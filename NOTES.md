@@ -62,6 +62,7 @@ None.
 - An order or a listing that the merge moved goes back with its old count, if it's on the pack where
   the merge put it, for the same number of pieces, however those are split into packs and loose ones.
   It keeps its present customer and days, or supplier and cost. Any other is left, or stays deleted.
+  One that has been moved by a later merge that still stands is always left.
 - An undo removes the label that its merge added or reused only if some merge added it, it still has
   the barcode and printed price that it was added with, those are the entry's, and every other merge
   that added or reused it has been undone.

@@ -117,24 +117,32 @@ fn restore_entry(owner: Owner, edit tx: Tx, merge: Record, price: Price) {
 // An order or a listing that a merge moved, as it is now. It was for `old_packs` of the entry.
 data Moved is Row { id: Int, pack_id: Int, pieces: Int, old_packs: Count }
 
-spec fn is_untouched(one: Moved, put_on: Int, pieces_each: Int) -> Bool {
-  one.pack_id == put_on and one.pieces == one.old_packs * pieces_each
+spec fn is_untouched(one: Moved, moved_again: Set<Int>, put_on: Int, pieces_each: Int) -> Bool {
+  not moved_again.has(one.id)
+    and one.pack_id == put_on
+    and one.pieces == one.old_packs * pieces_each
 }
 
-// Returns the ids of those that go back, and of those that somebody has corrected.
-fn sort_out(moved: [Moved], put_on: Int, pieces_each: PackSize) -> (List<Int>, List<Int>) {
+// Returns the ids of those that go back, and of those that are left. `moved_again` has the ids of
+// those that a later merge that still stands has moved, perhaps to just where this one put them.
+fn sort_out(
+  moved: [Moved],
+  moved_again: Set<Int>,
+  put_on: Int,
+  pieces_each: PackSize,
+) -> (List<Int>, List<Int>) {
   claim never panics
-  claim result.0 == moved.filter(one => is_untouched(one, put_on, pieces_each)).map(one => one.id)
+  claim result.0
+    == moved.filter(one => is_untouched(one, moved_again, put_on, pieces_each)).map(one => one.id)
   claim result.1
-    == moved.filter(one => not is_untouched(one, put_on, pieces_each)).map(one => one.id)
+    == moved
+      .filter(one => not is_untouched(one, moved_again, put_on, pieces_each))
+      .map(one => one.id)
 
   var back = List<Int>(), left = List<Int>()
   for one in moved {
-    if one.pack_id == put_on and one.pieces == one.old_packs * pieces_each {
-      back.push(one.id)
-    } else {
-      left.push(one.id)
-    }
+    is_as_merged = one.pack_id == put_on and one.pieces == one.old_packs * pieces_each
+    if is_as_merged and not moved_again.has(one.id) { back.push(one.id) } else { left.push(one.id) }
   }
 
   (back, left)
@@ -150,7 +158,15 @@ fn take_back_orders(owner: Owner, edit tx: Tx, merge: Record) -> List<Int> {
     where merge_id = {merge.id} order by regular_order.id
     """)
 
-  (back, left) = sort_out(moved, merge.pack_id, merge.pieces)
+  moved_again = tx.all<Int>("""
+    select order_id from {access.moved_orders(owner)} where merge_id = {merge.id}
+    intersect
+    select order_id from {access.moved_orders(owner)}
+    join {access.merge_records(owner)} on merge_record.id = merge_id
+    where merge_id > {merge.id} and not is_undone
+    """)
+
+  (back, left) = sort_out(moved, Set.of(moved_again), merge.pack_id, merge.pieces)
   tx.execute("""
     update {access.orders_to_recount(owner)}
     set pack_id = {merge.entry_pack_id}, loose_pieces = 0, packs = (
@@ -173,7 +189,15 @@ fn take_back_listings(owner: Owner, edit tx: Tx, merge: Record) -> List<Int> {
     where merge_id = {merge.id} order by listing.id
     """)
 
-  (back, left) = sort_out(moved, merge.labeled.label_pack_id, merge.pieces)
+  moved_again = tx.all<Int>("""
+    select listing_id from {access.moved_listings(owner)} where merge_id = {merge.id}
+    intersect
+    select listing_id from {access.moved_listings(owner)}
+    join {access.merge_records(owner)} on merge_record.id = merge_id
+    where merge_id > {merge.id} and not is_undone
+    """)
+
+  (back, left) = sort_out(moved, Set.of(moved_again), merge.labeled.label_pack_id, merge.pieces)
   tx.execute("""
     update {access.listings_to_edit(owner)} set pack_id = {merge.entry_pack_id}
     where id = any({back})

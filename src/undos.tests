@@ -119,6 +119,20 @@ test "an undo leaves an order and a listing that a later merge has moved" {
   })
 }
 
+test "a later merge that has been undone doesn't keep an order or a listing from going back" {
+  with_book(_ => {
+    (other, packed) = (add_entry("333", 48), merge(blue, single, 24).int_at("label.pack_id"))
+    expect owner().put("/orders/1", shop.order_body(shah, other.pack_id, 2)).status() == 200
+    expect owner().put("/listings/1", shop.listing_body(mehta, other.pack_id, 10, 400)).status()
+      == 200
+    expect merge(other, single, 24).status() == 200 and ids(undo(2)) == [[1], [1], [], []]
+
+    expect owner().put("/orders/1", shop.order_body(shah, single, 48)).status() == 200
+    expect owner().put("/listings/1", shop.listing_body(mehta, packed, 10, 400)).status() == 200
+    expect ids(undo(1)) == [[1], [1], [], []] and all_orders() == [(1, blue.pack_id, 2)]
+  })
+}
+
 test "an undo doesn't touch a larger order from an earlier merge, which can still only be reduced" {
   with_book(_ => {
     older = add_order(shah, single, 1)
