@@ -1,5 +1,9 @@
 import keys
+import server/db { Schema }
 import server/scenarios { anonymous }
+import server/test_db
+import ./database
+import ./main
 import ./shop { owner, with_server }
 
 with scenarios, Keys, keys.KeyChecks = shop.secrets()
@@ -38,5 +42,60 @@ test "a product is deleted with its packs" {
     expect owner().delete("/products/{shampoo}").status() == 204
     expect owner().get("/products/{shampoo}").status() == 404
     expect owner().delete("/packs/{strip}").status() == 404
+  })
+}
+
+// ## Unicode's spellings
+
+fn names_with(part: Str) -> List<Text> {
+  found = owner().get("/products?name={part.percent_encode()}")
+  List.filled_by(found.int_at("items.size"), i => found.text_at("items.{i}.name"))
+}
+
+const earlier_names: Sql = """
+  insert into product (name)
+  values ('Nescaf\u{e9}'), ('Nescafe\u{301} Gold'), ('\u{95b}\u{940}\u{930}\u{93e}')
+  """
+
+test "a search in either spelling finds an earlier build's names, as they were typed" {
+  test_db.run(main.main, database.Migrations.steps[..21], inserts: [earlier_names], () => {
+    for part in ["caf\u{e9}", "cafe\u{301}", "nescaf", "cafe"] {
+      expect names_with(part) == ["Nescaf\u{e9}", "Nescafe\u{301} Gold"]
+    }
+
+    for part in ["\u{91c}\u{93c}\u{940}\u{930}\u{93e}", "\u{95b}\u{940}\u{930}\u{93e}"] {
+      expect names_with(part) == ["\u{95b}\u{940}\u{930}\u{93e}"]
+    }
+
+    for part in ["%", "_", "\\", "\u{ff05}", "caf\u{e8}"] { expect names_with(part).is_empty() }
+  })
+}
+
+test "every spelling of a letter finds every other, whatever the order of its marks" {
+  spellings: List<Text> = [
+    "\u{1ec7}",
+    "\u{1eb9}\u{302}",
+    "\u{ea}\u{323}",
+    "e\u{323}\u{302}",
+    "e\u{302}\u{323}",
+  ]
+  with_server(() => {
+    for name in spellings { _ = shop.add_product(name) }
+    for part in spellings { expect names_with(part) == spellings }
+  })
+}
+
+test "the longest search is the same in either spelling" {
+  (short, long) = each(
+    ("\u{e9}", "e\u{301}"),
+    ("\u{95b}", "\u{91c}\u{93c}"),
+    ("\u{d55c}", "\u{1112}\u{1161}\u{11ab}"),
+  )
+  with_server(() => {
+    _ = shop.add_product(short.repeat(100))
+    for letter in [short, long] {
+      expect names_with(letter.repeat(100)) == [short.repeat(100)]
+      expect owner().get("/products?name={letter.repeat(101).percent_encode()}").status() == 400
+    }
   })
 }
