@@ -97,4 +97,7 @@ None.
   counts as another barcode.
 - A name has up to 100 characters, and needn't be unique. A pack's size, or a count that's sent, is at
   most 1,000,000. An amount is at most one crore rupees, in whole paise, and a printed price isn't 0.
+- A search treats canonically equivalent spellings alike, and compares letters with their marks apart.
+  So it may stop short of its last letter's marks: "cafe" finds "Nescafé", but "café" doesn't find
+  "Nescafe". It has up to 100 letters, each with its marks, and up to 400 characters once they're apart.
 - Nobody edits the book directly in SQL. A merge that was made there wouldn't be checked.

@@ -3,6 +3,7 @@ import error
 import format { Flat }
 import json { Json }
 import sql { Row }
+import unicode
 import server/db { Page, Tx }
 import server/http { Created }
 import server/row
@@ -22,12 +23,29 @@ pub fn add_routes(edit router: http.Router<Person>) {
 }
 
 data Product is Json, Row { id: Id<Products>, name: Text, is_counter_entry: Bool }
-data Search is http.Query { name: Name? = none }
+
+type NamePart = Text where can_search_for(it), "must have 1 to 100 characters"
+
+// This allows every spelling of a name, and treats them alike. A letter with its marks counts as
+// one, and none of a name's 100 characters comes apart into more than four.
+fn can_search_for(part: Str) -> Bool {
+  apart = unicode.nfd(part)
+  unicode.grapheme_count(apart) <= 100
+    and apart.char_count() <= 400
+    and not unicode.trim(apart).is_empty()
+}
+
+data Search is http.Query { name: NamePart? = none }
 
 fn list_products(_: Worker, search: Search, paging: Paging) -> Page<Product> {
   var rows = access.products()
   if search.name is some(part) {
-    rows = rows.where("name ilike '%' || {db.escape_like(part)} || '%'")
+    // NFD keeps marks apart from their letters, so "cafe" finds an é in either spelling. It's slow,
+    // so a name in ASCII skips it, and the subquery does it just once for the search.
+    rows = rows.where("""
+      case when octet_length(name) = length(name) then name else normalize(name, nfd) end
+        ilike (select '%' || normalize({db.escape_like(part)}, nfd) || '%')
+      """)
   }
 
   db.page<Product>(rows, "id", paging.page())

@@ -1,4 +1,5 @@
 import keys
+import unicode
 import server/db { Schema }
 import server/scenarios { anonymous }
 import server/test_db
@@ -99,3 +100,16 @@ test "the longest search is the same in either spelling" {
     }
   })
 }
+
+test "the longest name of any character can be searched for with its marks apart" {
+  set_time_limit(2m)
+  for code in 0..=0x10ffff {
+    letter = "{Char.of(u32(code)) else continue}"
+    apart = unicode.nfd(letter)
+    if apart != letter and not unicode.trim(letter).is_empty() {
+      expect can_search_for(apart.repeat(100))
+    }
+  }
+}
+
+expect not can_search_for(" ") and not can_search_for("e" + "\u{301}".repeat(400))

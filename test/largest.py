@@ -6,7 +6,9 @@ import os
 import subprocess
 import threading
 import time
+import unicodedata
 from concurrent.futures import ThreadPoolExecutor
+from urllib.parse import quote
 
 TOKEN = "the owner's token for this script"
 ORDERS = 3000
@@ -87,6 +89,13 @@ def largest_values():
         [choice] = ok("GET", f"/scan?barcode={barcode}")["choices"]
         assert shown["label"]["selling_price"] == choice["selling_price"] == price
         assert ok("POST", f"/merges/{merged['merge_id']}/undo")["entry"] == entry
+
+
+def longest_search():
+    name = "\u1f82" * 100  # No character comes apart into more than this one's four.
+    add("/products", name=name)
+    for part in name, unicodedata.normalize("NFD", name):
+        assert [found["name"] for found in all_pages(f"/products?name={quote(part)}")] == [name]
 
 
 def much_reused_barcode():
@@ -182,6 +191,7 @@ with open("server.log", "w") as log:
 try:
     wait_until_up(server)
     largest_values()
+    longest_search()
     much_reused_barcode()
     undo_among_orders(*merge_among_orders())
 finally:
