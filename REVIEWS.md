@@ -1,4 +1,6 @@
 # Reviews
+Everything that the two reviews below found has since been fixed, or settled as built by the owner.
+NOTES.md has the rules as they stand.
 
 ## 2027-01-08, of fdbcdf8
 One bug was found, on the built server with Postgres.
