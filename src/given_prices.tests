@@ -120,6 +120,28 @@ test "a correction back to a label's first price counts, but sending it as it is
   })
 }
 
+test "a label that's sent with no selling price is corrected to sell at its printed price" {
+  with_three_entries((a, b, _) => {
+    _ = (merge(a, 45), merge(b))
+    sent = owner().put("/labels/{label_ids()[0]}", `{"barcode":"333","printed_price":48}`)
+    expect sent.json_at("selling_price") == "48.00"
+    expect offered_after_undo(1) == ["pack 48.00", "A 48.00", "C 44.00"]
+    expect offered_after_undo(2) == ["A 48.00", "B 48.00", "C 44.00"]
+    expect owner().get("/products/1").int_at("packs.size") == 1
+  })
+}
+
+test "a waiting entry's correction is its own price, and no correction of the label made from it" {
+  with_three_entries((a, b, _) => {
+    own = owner().get("/products/{b.id}").int_at("labels.0.id")
+    expect owner().put("/labels/{own}", shop.label_body("333", 48, 42)).status() == 200
+    _ = (merge(b, 45), merge(a))
+    expect offered_after_undo(1) == ["pack 42.00", "B 42.00", "C 44.00"]
+    expect offered_after_undo(2) == ["A 46.00", "B 42.00", "C 44.00"]
+    expect owner().get("/products/1").int_at("packs.size") == 1
+  })
+}
+
 // ## A book from an earlier build
 
 // A and then B have been merged with no price, and C waits.

@@ -6,7 +6,7 @@ import server/request_search
 import server/scenarios { Reply, TestClient, anonymous, kill, start }
 import server/test_db
 import server/two_worlds
-import ./shop { Entry, owner, with_server }
+import ./shop { Entry, line, lines, owner, with_server }
 import ./prices { Rupees }
 
 with scenarios, Keys, keys.KeyChecks = shop.secrets()
@@ -464,16 +464,6 @@ fn Model.toggle_seal(edit self, shelf: Shelf) {
   reply = owner().put("/packs/{pack_id}", json.object().put("is_sealed", seals).finish())
   expect reply.status() == if is_refused { 409 } else { 200 }
   if not is_refused { @is_sealed[Int(shelf)] = seals }
-}
-
-// Returns these fields of an object in the reply, with spaces between them.
-fn line(reply: Reply, path: Str, fields: [Str]) -> Text {
-  fields.map(field => reply.json_at("{path}.{field}")).join(" ")
-}
-
-// Returns a line for each item in one of the reply's lists.
-fn lines(reply: Reply, list: Str, fields: [Str]) -> List<Text> {
-  List.filled_by(reply.int_at("{list}.size"), i => line(reply, "{list}.{i}", fields))
 }
 
 fn all_labels() -> List<List<Text?>> { test_db.rows("select * from label order by id") }

@@ -68,3 +68,21 @@ test "a record doesn't stop anything from being deleted" {
     expect owner().get("/merges").body == listed
   })
 }
+
+test "each of an entry's merges keeps its own name and size, even once the entry is deleted" {
+  shop.with_three_entries((a, _, _) => {
+    expect shop.merge(a, 1, 24).status() == 200 and shop.undo(1).status() == 200
+    expect owner().put("/products/{a.id}", `{"name":"blue strip"}`).status() == 200
+    expect shop.merge(a, 1, 12).status() == 200 and shop.undo(2).status() == 200
+    expect owner().delete("/products/{a.id}").status() == 204
+
+    expect shop.lines(owner().get("/merges"), "items", ["name", "pieces", "is_undone"])
+      == [`"A" 24 true`, `"blue strip" 12 true`]
+    for id in [1, 2] {
+      again = shop.undo(id)
+      expect again.status() == 409 and again.text_at("code") == "already_undone"
+    }
+
+    expect shop.lines(owner().get("/scan?barcode=333"), "choices", ["name"]) == [`"B"`, `"C"`]
+  })
+}

@@ -123,6 +123,43 @@ test "`was` is null or has both of its fields, and a new order takes none" {
   })
 }
 
+test "`was` doesn't notice a change of customer or days" {
+  shop.with_three_entries((_, _, _) => {
+    (shah, khan) = (shop.add_customer("Mrs Shah"), shop.add_customer("Mr Khan"))
+    (raju, _) = (shop.add_helper("Raju"), shop.add_order(shah, single, 2))
+    expect owner().put("/orders/1", order_body(khan, single, 2, every_days: 30)).status() == 200
+
+    saved = raju.put("/orders/1", with_was(order_body(shah, single, 3), read_as(single, 2)))
+    expect saved.status() == 200 and owner().get("/orders").json_at("items.0") == saved.body
+    expect saved.body
+      == `{"id":1,"customer_id":1,"pack_id":1,"packs":3,"loose_pieces":0,"pieces":3,"every_days":7}`
+  })
+}
+
+test "`order_changed` comes before a save's other refusals, but after a malformed body's" {
+  shop.with_three_entries((_, _, _) => {
+    (raju, shah) = (shop.add_helper("Raju"), shop.add_customer("Mrs Shah"))
+    _ = shop.add_order(shah, single, 3)
+    (stale, fresh) = (read_as(single, 2), read_as(single, 3))
+    for (body, status) in [
+      (order_body(9, single, 3), 404),
+      (order_body(shah, single, 0), 400),
+      (order_body(shah, single, 3, loose_pieces: 1), 409),
+    ] {
+      changed = raju.put("/orders/1", with_was(body, stale))
+      expect changed.status() == 409 and changed.text_at("code") == "order_changed"
+
+      refused = raju.put("/orders/1", with_was(body, fresh))
+      expect refused.status() == status
+      if status == 409 { expect refused.text_at("code") == "fraction_of_sealed_pack" }
+    }
+
+    for was in [stale, fresh] {
+      expect raju.put("/orders/1", with_was(order_body(shah, single, -1), was)).status() == 400
+    }
+  })
+}
+
 // So much of a pack of 1 or of 2, whose id is its size. Many of these come to the same pieces.
 type OneOrTwo = Int where 1 <= it <= 2
 type Loose = Int where 0 <= it <= 2

@@ -72,6 +72,18 @@ test "a search in either spelling finds an earlier build's names, as they were t
   })
 }
 
+test "a search finds entries too, in any case, and needs a mark only if it has one" {
+  shop.with_three_entries((_, _, _) => {
+    for name in ["Nescafe", "Nescaf\u{e9}"] { _ = shop.add_product(name) }
+    _ = shop.add_entry("444", 20, name: "cafe\u{301} sachet")
+
+    expect names_with("CAF\u{c9}") == ["Nescaf\u{e9}", "cafe\u{301} sachet"]
+    expect owner().get("/products?name=CAF%C3%89").json_at("items.1.is_counter_entry") == "true"
+    expect names_with("cafe") == ["Nescafe", "Nescaf\u{e9}", "cafe\u{301} sachet"]
+    expect owner().get("/products?name=%20").status() == 400
+  })
+}
+
 test "every spelling of a letter finds every other, whatever the order of its marks" {
   spellings: List<Text> = [
     "\u{1ec7}",

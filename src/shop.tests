@@ -53,24 +53,37 @@ pub fn add_label(pack_id: Int, barcode: Str, printed: Rupees, selling: Rupees) -
 
 pub data Entry { id: Int, pack_id: Int }
 
-pub fn entry_body(barcode: Str, printed: Rupees, selling: Rupees? = none) -> Text {
-  body =
-    json.object().put("name", "new thing").put("barcode", barcode).put("printed_price", printed)
+pub fn entry_body(
+  barcode: Str,
+  printed: Rupees,
+  selling: Rupees? = none,
+  name: Str = "new thing",
+) -> Text {
+  body = json.object().put("name", name).put("barcode", barcode).put("printed_price", printed)
   price = selling else return body.finish()
   body.put("selling_price", price).finish()
 }
 
-pub fn add_entry(barcode: Str, printed: Rupees, selling: Rupees? = none) -> Entry {
-  added = owner().post("/entries", entry_body(barcode, printed, selling))
+pub fn add_entry(
+  barcode: Str,
+  printed: Rupees,
+  selling: Rupees? = none,
+  name: Str = "new thing",
+) -> Entry {
+  added = owner().post("/entries", entry_body(barcode, printed, selling, name))
   Entry { id: added.int_at("id"), pack_id: added.int_at("pack_id") }
 }
 
-// Shampoo has a sealed single, which is pack 1. The scene is given three entries that have barcode
-// 333, are printed at 48, and sell at 46, 47 and 44.
+// Shampoo has a sealed single, which is pack 1. The scene is given entries A, B and C, which have
+// barcode 333, are printed at 48, and sell at 46, 47 and 44.
 pub fn with_three_entries(scene: fn(Entry, Entry, Entry)) {
   with_server(() => {
     expect add_pack(add_product("Shampoo"), 1) == 1
-    scene(add_entry("333", 48, 46), add_entry("333", 48, 47), add_entry("333", 48, 44))
+    scene(
+      add_entry("333", 48, 46, "A"),
+      add_entry("333", 48, 47, "B"),
+      add_entry("333", 48, 44, "C"),
+    )
   })
 }
 
@@ -128,6 +141,16 @@ pub fn preview(entry: Entry, pack_id: Int, pieces: Int, selling: Rupees? = none)
 }
 
 pub fn undo(merge_id: Int) -> Reply { owner().post("/merges/{merge_id}/undo", "") }
+
+// Returns these fields of an object in the reply, with spaces between them.
+pub fn line(reply: Reply, path: Str, fields: [Str]) -> Text {
+  fields.map(field => reply.json_at("{path}.{field}")).join(" ")
+}
+
+// Returns a line for each item in one of the reply's lists.
+pub fn lines(reply: Reply, list: Str, fields: [Str]) -> List<Text> {
+  List.filled_by(reply.int_at("{list}.size"), i => line(reply, "{list}.{i}", fields))
+}
 
 // Returns the ids in an undo's `orders`, `listings`, `left_orders` and `left_listings`.
 pub fn ids(undone: Reply) -> List<List<Int>> {

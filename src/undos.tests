@@ -164,6 +164,20 @@ test "a merge can be undone after its product has been deleted, and the service 
   })
 }
 
+test "an entry comes back as its helper added it, and their revoked token stays revoked" {
+  shop.with_three_entries((_, _, _) => {
+    raju = shop.add_helper("Raju")
+    added = raju.post("/entries", shop.entry_body("444", 20))
+    entry = shop.Entry { id: added.int_at("id"), pack_id: added.int_at("pack_id") }
+    expect added.int_at("helper_id") == 1 and merge(entry, single, 24).status() == 200
+    expect owner().delete("/helpers/1/token").status() == 204
+
+    scenarios.move_clock(1h)
+    expect undo(1).json_at("entry") == added.body
+    expect raju.get("/entries").status() == 401
+  })
+}
+
 test "only the owner undoes a merge, and only once" {
   with_book(raju => {
     expect merge(blue, single, 24).status() == 200
@@ -372,6 +386,22 @@ test "an empty pack that a merge added goes only with the undo of one that put s
     expect undo(2).status() == 200 and sizes() == [1, 12, 24]
     expect merge(blue, single, 24).status() == 200
     expect undo(3).status() == 200 and sizes() == [1, 12]
+  })
+}
+
+test "a pack that a merge added goes even if it may now be opened, and the next merge's is sealed" {
+  shop.with_three_entries((a, _, _) => {
+    added = merge(a, single, 24, selling: 45).int_at("label.pack_id")
+    expect owner().put("/packs/{added}", `{"is_sealed":false}`).status() == 200
+    expect owner().get("/scan?barcode=333").json_at("choices.0.loose_piece_price") == "1.87"
+
+    expect undo(1).status() == 200 and sizes() == [1]
+    expect choices("333") == ["2 1 48.00 46.00", "3 1 48.00 47.00", "4 1 48.00 44.00"]
+
+    expect merge(a, single, 24).status() == 200 and choices("333")[0] == "1 24 48.00 46.00"
+    scanned = owner().get("/scan?barcode=333")
+    expect scanned.json_at("choices.0.is_sealed") == "true"
+    expect not scanned.contains("loose_piece_price")
   })
 }
 
