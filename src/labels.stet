@@ -11,7 +11,7 @@ import server/row_ids { Id }
 import server/verbs { Verbs }
 import ./access { Labels, Owner, Person }
 import ./barcodes { Barcode }
-import ./given_prices
+import ./corrections
 import ./packs
 import ./prices { Amount, Price, PrintedPrice }
 
@@ -24,6 +24,12 @@ pub fn add_routes(edit router: http.Router<Person>) {
 pub data Label { id: Id<Labels>, pack_id: Int, barcode: Barcode, price: Flat<Price> }
 pub Label is Json
 pub Label is Row
+
+// Pairs the label's printed price with a selling price from its given prices or its correction.
+pub fn Label.at_recorded_price(self, selling_price: Amount) -> Price {
+  Price.of(@price.value.printed_price, selling_price)
+    else panic("correcting a label's printed price replaces all of its recorded prices")
+}
 
 pub fn of_product(edit tx: Tx, product_id: Int) -> List<Label> {
   tx.all<Label>("""
@@ -94,11 +100,7 @@ fn correct_label(owner: Owner, edit tx: Tx, id: Int, new: NewLabel) -> Label {
     where id = {id} returning *
     """))
 
-  // No undo may overwrite this, least of all with a price that's above the new printed one.
-  if corrected != before {
-    given_prices.add_correction(owner, edit tx, id, price.selling_price)
-  }
-
+  if corrected != before { corrections.add(owner, edit tx, id, price.selling_price) }
   corrected
 }
 

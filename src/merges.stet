@@ -174,10 +174,14 @@ fn merge(owner: Owner, edit tx: Tx, id: Int, wanted: Wanted) -> Merged {
     }
   }
 
-  // It sets that label to any price that she gave, and answers with the label as it was saved.
+  // That label is added at any price that she gave, or else repriced to it. The answer has the
+  // label as it was saved.
   claim if succeeds and wanted.selling_price is some(selling) {
-    any labels.reprice(_, _, _, price) returned saved {
-      price.selling_price == selling and result.label == saved
+    any labels.get_or_add(_, _, _, _, price_if_added) returned (own, is_added) {
+      (is_added and price_if_added.selling_price == selling and result.label == own)
+        or any labels.reprice(_, _, _, price) returned saved {
+          price.selling_price == selling and result.label == saved
+        }
     }
   }
 
@@ -191,10 +195,10 @@ fn merge(owner: Owner, edit tx: Tx, id: Int, wanted: Wanted) -> Merged {
   claim if succeeds and wanted.selling_price is some(selling) {
     any entries.find(_, entry_id) returned some(found) {
       any labels.get_or_add(_, _, _, _, _) returned (own, is_added) {
-        any given_prices.add(_, _, given_by, label_id, from, to) returned _ {
+        any given_prices.add(_, _, given_by, label_id, base_price, given_price) returned _ {
           entry_id == id
-            and (given_by, label_id, to) == (result.merge_id, own.id.value, selling)
-            and from == (if is_added { found.price } else { own.price }).value.selling_price
+            and (given_by, label_id, given_price) == (result.merge_id, own.id.value, selling)
+            and base_price == (if is_added { found.price } else { own.price }).value.selling_price
         }
       }
     }
@@ -222,16 +226,13 @@ fn merge(owner: Owner, edit tx: Tx, id: Int, wanted: Wanted) -> Merged {
   // its size, even if the orders are now counted in another.
   (same_size, added_pack) = packs.get_or_add(owner, edit tx, into.product_id, wanted.pieces)
   label_pack_id = same_size.id.value
-  (carried, added_label) =
-    labels.get_or_add(owner, edit tx, label_pack_id, entry.barcode, given else entry.price.value)
+  Carried { label_id, added_label, base_price, label } =
+    carry_label(owner, edit tx, entry, given, label_pack_id)
 
-  labeled = Labeled { label_id: carried.id.value, label_pack_id, added_label, added_pack }
+  labeled = Labeled { label_id, label_pack_id, added_label, added_pack }
   merge_id = merge_records.add(owner, edit tx, entry, into, wanted.pieces, labeled)
-  label = if given is some(price) {
-    without = if added_label { entry.price.value } else { carried.price.value }
-    give_price(owner, edit tx, merge_id, labeled.label_id, without, price)
-  } else {
-    carried
+  if given is some(price) {
+    given_prices.add(owner, edit tx, merge_id, label_id, base_price, price.selling_price)
   }
 
   save_orders(owner, edit tx, into, orders)
@@ -242,16 +243,26 @@ fn merge(owner: Owner, edit tx: Tx, id: Int, wanted: Wanted) -> Merged {
   Merged { merge_id, label, listings, orders }
 }
 
-fn give_price(
-  owner: Owner,
-  edit tx: Tx,
-  merge_id: Int,
-  label_id: Int,
-  from: Price,
-  to: Price,
-) -> Label {
-  given_prices.add(owner, edit tx, merge_id, label_id, from.selling_price, to.selling_price)
-  labels.reprice(owner, edit tx, label_id, to)
+// `label` is as it was saved, and `base_price` is what it would sell at had she given no price.
+data Carried { label_id: Int, added_label: Bool, base_price: Amount, label: Label }
+
+// Adds the entry's label to the pack, or reuses the pack's own, and has it sell at any given price.
+fn carry_label(owner: Owner, edit tx: Tx, entry: Entry, given: Price?, pack_id: Int) -> Carried {
+  // A new label starts at its final price, since src/merge_checks.stet allows no other.
+  (own, added_label) =
+    labels.get_or_add(owner, edit tx, pack_id, entry.barcode, given else entry.price.value)
+  label_id = own.id.value
+  if added_label {
+    return Carried {
+      label_id,
+      added_label,
+      base_price: entry.price.value.selling_price,
+      label: own,
+    }
+  }
+
+  label = if given is some(price) { labels.reprice(owner, edit tx, label_id, price) } else { own }
+  Carried { label_id, added_label, base_price: own.price.value.selling_price, label }
 }
 
 fn save_orders(owner: Owner, edit tx: Tx, into: Pack, orders: [Recounted]) {

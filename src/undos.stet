@@ -7,9 +7,10 @@ import server/http
 import server/row
 import server/verbs { Verbs }
 import ./access { Owner, Person }
+import ./corrections
 import ./counting { Count, PackSize }
 import ./entries { Entry }
-import ./given_prices { GivenPrice }
+import ./given_prices
 import ./labels { Label }
 import ./merge_records { Record }
 import ./orders { Order }
@@ -43,7 +44,7 @@ fn undo_merge(owner: Owner, edit tx: Tx, id: Int) -> Undone {
 
   // Nor does it lose a correction, since the entry then has the label's last one.
   claim before labels.delete_label(_, _, deleted) {
-    any given_prices.last_correction(_, _, label_id) returned corrected {
+    any corrections.last_price(_, _, label_id) returned corrected {
       any restore_entry(_, _, record, price) returned _ {
         label_id == deleted
           and price.selling_price == (corrected else record.price.value.selling_price)
@@ -62,7 +63,7 @@ fn undo_merge(owner: Owner, edit tx: Tx, id: Int) -> Undone {
   users = merge_records.of_label(owner, edit tx, merge.labeled.label_id)
   given = given_prices.of_label(owner, edit tx, merge.labeled.label_id)
   price = if label is some(found) {
-    corrected = given_prices.last_correction(owner, edit tx, found.id.value)
+    corrected = corrections.last_price(owner, edit tx, found.id.value)
     restored_price(merge, found, users, corrected)
   } else {
     merge.price.value
@@ -75,8 +76,8 @@ fn undo_merge(owner: Owner, edit tx: Tx, id: Int) -> Undone {
   if label is some(found) {
     if removes_label(merge, found, users) {
       labels.delete_label(owner, edit tx, found.id.value)
-    } else if price_without(merge.id, given) is some(selling) {
-      _ = labels.reprice(owner, edit tx, found.id.value, earlier_price(found, selling))
+    } else if given_prices.price_without(merge.id, given) is some(selling) {
+      _ = labels.reprice(owner, edit tx, found.id.value, found.at_recorded_price(selling))
     }
   }
 
@@ -237,35 +238,10 @@ fn restored_price(merge: Record, label: Label, users: [Record], corrected: Amoun
 
   if corrected is some(selling)
       and (is_as_added_by(label, merge) or removes_label(merge, label, users)) {
-    return earlier_price(label, selling)
+    return label.at_recorded_price(selling)
   }
 
   merge.price.value
-}
-
-// Returns what a label sells at once this merge's price is taken back, or none if it has no price
-// from this merge.
-fn price_without(merge_id: Int, given: [GivenPrice]) -> Amount? {
-  claim (result is none) == every one in given { one.merge_id != merge_id }
-  claim if given is [only] and only.merge_id == merge_id { result == only.base_price }
-
-  // Otherwise it's the latest price from another merge, so an undo never overrides a later one's.
-  claim if result is some(selling) {
-    every i in 0..given.size {
-      if given[i].merge_id != merge_id
-          and (every later in i + 1..given.size { given[later].merge_id == merge_id }) {
-        selling == given[i].selling_price
-      }
-    }
-  }
-
-  taken_back = try given.first_where(one => one.merge_id == merge_id)
-  given.last_where(one => one.merge_id != merge_id)?.selling_price else taken_back.base_price
-}
-
-fn earlier_price(label: Label, selling: Amount) -> Price {
-  Price.of(label.price.value.printed_price, selling)
-    else panic("correcting a label's printed price replaces all of its recorded prices")
 }
 
 // `users` are all the merges that added or reused the label, including this one.
