@@ -11,10 +11,11 @@ import ./corrections
 import ./counting { Count, PackSize }
 import ./entries { Entry }
 import ./given_prices
+import ./label_fates { Plan }
 import ./labels { Label }
 import ./merge_records { Record }
 import ./orders { Order }
-import ./prices { Amount, Price }
+import ./prices { Price }
 import ./suppliers { Listing }
 
 pub fn add_routes(edit router: http.Router<Person>) {
@@ -52,35 +53,14 @@ fn undo_merge(owner: Owner, edit tx: Tx, id: Int) -> Undone {
     }
   }
 
-  merge = error.found(tx.find_for_update<Record>(access.merge_records(owner), id))
-  if merge.is_undone {
-    fail error.conflict("that merge has been undone", code: "already_undone")
-  }
+  merge = mark_undone(owner, edit tx, id)
+  Plan { fate, entry_price } = label_fates.plan(owner, edit tx, merge)
 
-  tx.must_change("update {access.merge_records(owner)} set is_undone = true where id = {id}")
-
-  label = tx.find<Label>(access.labels(), merge.labeled.label_id)
-  users = merge_records.of_label(owner, edit tx, merge.labeled.label_id)
-  given = given_prices.of_label(owner, edit tx, merge.labeled.label_id)
-  price = if label is some(found) {
-    corrected = corrections.last_price(owner, edit tx, found.id.value)
-    restored_price(merge, found, users, corrected)
-  } else {
-    merge.price.value
-  }
-
-  restore_entry(owner, edit tx, merge, price)
+  restore_entry(owner, edit tx, merge, entry_price)
   left_orders = take_back_orders(owner, edit tx, merge)
   left_listings = take_back_listings(owner, edit tx, merge)
 
-  if label is some(found) {
-    if removes_label(merge, found, users) {
-      labels.delete_label(owner, edit tx, found.id.value)
-    } else if given_prices.price_without(merge.id, given) is some(selling) {
-      _ = labels.reprice(owner, edit tx, found.id.value, found.at_recorded_price(selling))
-    }
-  }
-
+  fate.carry_out(owner, edit tx)
   given_prices.remove(owner, edit tx, merge.id, merge.labeled.label_id)
   remove_empty_packs(owner, edit tx, merge)
 
@@ -91,6 +71,17 @@ fn undo_merge(owner: Owner, edit tx: Tx, id: Int) -> Undone {
     left_orders,
     left_listings,
   }
+}
+
+// Returns the merge's record, or fails if there's none or it has been undone already.
+fn mark_undone(owner: Owner, edit tx: Tx, id: Int) -> Record {
+  merge = error.found(tx.find_for_update<Record>(access.merge_records(owner), id))
+  if merge.is_undone {
+    fail error.conflict("that merge has been undone", code: "already_undone")
+  }
+
+  tx.must_change("update {access.merge_records(owner)} set is_undone = true where id = {id}")
+  merge
 }
 
 // No id is ever given out twice, so the entry's own are still free.
@@ -207,54 +198,7 @@ fn take_back_listings(owner: Owner, edit tx: Tx, merge: Record) -> List<Int> {
   left
 }
 
-// ## The label and the packs
-
-fn has_barcode_and_price_of(label: Label, merge: Record) -> Bool {
-  label.barcode == merge.barcode
-    and label.price.value.printed_price == merge.price.value.printed_price
-}
-
-fn is_as_added_by(label: Label, merge: Record) -> Bool {
-  merge.labeled.added_label and has_barcode_and_price_of(label, merge)
-}
-
-// The claims have their own words for this, so that a slip in the code's can't change them too.
-spec fn reads_as(label: Label, merge: Record) -> Bool {
-  (label.barcode, label.price.value.printed_price)
-    == (merge.barcode, merge.price.value.printed_price)
-}
-
-// `corrected` is the selling price that the owner last corrected the label to. The entry takes it
-// if the label was made from the entry's own, or goes with this undo.
-fn restored_price(merge: Record, label: Label, users: [Record], corrected: Amount?) -> Price {
-  claim result.printed_price == merge.price.value.printed_price
-  claim result.selling_price
-    == if (merge.labeled.added_label and reads_as(label, merge))
-        or removes_label(merge, label, users) {
-          corrected else merge.price.value.selling_price
-        } else {
-          merge.price.value.selling_price
-        }
-
-  if corrected is some(selling)
-      and (is_as_added_by(label, merge) or removes_label(merge, label, users)) {
-    return label.at_recorded_price(selling)
-  }
-
-  merge.price.value
-}
-
-// `users` are all the merges that added or reused the label, including this one.
-fn removes_label(merge: Record, label: Label, users: [Record]) -> Bool {
-  claim result
-    == (reads_as(label, merge)
-      and (any user in users { user.labeled.added_label and reads_as(label, user) })
-      and not any user in users { user.id != merge.id and not user.is_undone })
-
-  has_barcode_and_price_of(label, merge)
-    and users.any(user => is_as_added_by(label, user))
-    and users.all(user => user.id == merge.id or user.is_undone)
-}
+// ## The packs
 
 // Removes each pack that the merge used, if some merge added it and nothing is left on it. The
 // chosen pack was only used if there were orders to put on it.
