@@ -59,7 +59,7 @@ pub data Order {
 pub Order is Json
 pub Order is Row
 
-fn orders() -> sql.Rows<Order> {
+pub fn orders() -> sql.Rows<Order> {
   """
     select regular_order.*, packs * pack.pieces + loose_pieces as pieces
     from {access.orders()} join {access.packs()} on pack.id = regular_order.pack_id

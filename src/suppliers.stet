@@ -49,7 +49,7 @@ pub data Listing { id: Int, supplier_id: Int, pack_id: Int, packs: Int, pieces: 
 pub Listing is Json
 pub Listing is Row
 
-fn listings() -> sql.Rows<Listing> {
+pub fn listings() -> sql.Rows<Listing> {
   """
     select listing.id, listing.supplier_id, listing.pack_id, listing.packs,
       listing.packs * pack.pieces as pieces, listing.cost

@@ -55,10 +55,12 @@ fn undo_merge(owner: Owner, edit tx: Tx, id: Int) -> Undone {
 
   merge = mark_undone(owner, edit tx, id)
   Plan { fate, entry_price } = label_fates.plan(owner, edit tx, merge)
-
   restore_entry(owner, edit tx, merge, entry_price)
-  left_orders = take_back_orders(owner, edit tx, merge)
-  left_listings = take_back_listings(owner, edit tx, merge)
+
+  moved_orders = sort_out_orders(owner, edit tx, merge)
+  take_back_orders(owner, edit tx, merge, moved_orders.back)
+  moved_listings = sort_out_listings(owner, edit tx, merge)
+  take_back_listings(owner, edit tx, merge, moved_listings.back)
 
   fate.carry_out(owner, edit tx)
   given_prices.remove(owner, edit tx, merge.id, merge.labeled.label_id)
@@ -68,8 +70,8 @@ fn undo_merge(owner: Owner, edit tx: Tx, id: Int) -> Undone {
     entry: row.required(entries.find(edit tx, merge.entry_id)),
     orders: orders.of_pack(edit tx, merge.entry_pack_id),
     listings: suppliers.listings_of_pack(edit tx, merge.entry_pack_id),
-    left_orders,
-    left_listings,
+    left_orders: moved_orders.left,
+    left_listings: moved_listings.left,
   }
 }
 
@@ -115,18 +117,21 @@ spec fn is_untouched(one: Moved, moved_again: Set<Int>, put_on: Int, pieces_each
     and one.pieces == one.old_packs * pieces_each
 }
 
-// Returns the ids of those that go back, and of those that are left. `moved_again` has the ids of
-// those that a later merge that still stands has moved, perhaps to just where this one put them.
+// The ids of those that go back to the entry, and of those that are left.
+data SortedOut { back: List<Int>, left: List<Int> }
+
+// `moved_again` has the ids of those that a later merge that still stands has moved, perhaps to
+// just where this one put them.
 fn sort_out(
   moved: [Moved],
   moved_again: Set<Int>,
   put_on: Int,
   pieces_each: PackSize,
-) -> (List<Int>, List<Int>) {
+) -> SortedOut {
   claim never panics
-  claim result.0
+  claim result.back
     == moved.filter(one => is_untouched(one, moved_again, put_on, pieces_each)).map(one => one.id)
-  claim result.1
+  claim result.left
     == moved
       .filter(one => not is_untouched(one, moved_again, put_on, pieces_each))
       .map(one => one.id)
@@ -137,65 +142,66 @@ fn sort_out(
     if is_as_merged and not moved_again.has(one.id) { back.push(one.id) } else { left.push(one.id) }
   }
 
-  (back, left)
+  SortedOut { back, left }
 }
 
-// Returns the ids of those that were left.
-fn take_back_orders(owner: Owner, edit tx: Tx, merge: Record) -> List<Int> {
+// A record that a merge moved the order or the listing with this id.
+data Move is Row { merge_id: Int, id: Int, old_packs: Count }
+
+// `moves` are every merge's moves of one kind of row, and `present` are those rows as they are now.
+fn find_and_sort_out<R: sql.Named>(
+  owner: Owner,
+  edit tx: Tx,
+  merge: Record,
+  moves: sql.Rows<Move>,
+  present: sql.Rows<R>,
+  put_on: Int,
+) -> SortedOut {
   moved = tx.all<Moved>("""
-    select regular_order.id, pack_id, packs * pack.pieces + loose_pieces as pieces, old_packs
-    from {access.moved_orders(owner)}
-    join {access.orders()} on regular_order.id = moved_order.order_id
-    join {access.packs()} on pack.id = regular_order.pack_id
-    where merge_id = {merge.id} order by regular_order.id
+    select present.id, pack_id, pieces, old_packs
+    from {moves} moved join {present} present on present.id = moved.id
+    where merge_id = {merge.id} order by present.id
     """)
 
   moved_again = tx.all<Int>("""
-    select order_id from {access.moved_orders(owner)} where merge_id = {merge.id}
+    select moved.id from {moves} moved where merge_id = {merge.id}
     intersect
-    select order_id from {access.moved_orders(owner)}
+    select moved.id from {moves} moved
     join {access.merge_records(owner)} on merge_record.id = merge_id
     where merge_id > {merge.id} and not is_undone
     """)
 
-  (back, left) = sort_out(moved, Set.of(moved_again), merge.pack_id, merge.pieces)
+  sort_out(moved, Set.of(moved_again), put_on, merge.pieces)
+}
+
+fn sort_out_orders(owner: Owner, edit tx: Tx, merge: Record) -> SortedOut {
+  moves: sql.Rows<Move> =
+    "select merge_id, order_id as id, old_packs from {access.moved_orders(owner)}"
+  find_and_sort_out(owner, edit tx, merge, moves, orders.orders(), merge.pack_id)
+}
+
+fn sort_out_listings(owner: Owner, edit tx: Tx, merge: Record) -> SortedOut {
+  moves: sql.Rows<Move> =
+    "select merge_id, listing_id as id, old_packs from {access.moved_listings(owner)}"
+  find_and_sort_out(owner, edit tx, merge, moves, suppliers.listings(), merge.labeled.label_pack_id)
+}
+
+fn take_back_orders(owner: Owner, edit tx: Tx, merge: Record, ids: [Int]) {
   tx.execute("""
     update {access.orders_to_recount(owner)}
     set pack_id = {merge.entry_pack_id}, loose_pieces = 0, packs = (
       select old_packs from {access.moved_orders(owner)}
       where merge_id = {merge.id} and order_id = regular_order.id)
-    where id = any({back})
+    where id = any({ids})
     """)
-
-  left
 }
 
-// Returns the ids of those that were left. One that goes back has its old count already, since the
-// merge put it on a pack of the entry's size.
-fn take_back_listings(owner: Owner, edit tx: Tx, merge: Record) -> List<Int> {
-  moved = tx.all<Moved>("""
-    select listing.id, pack_id, packs * pack.pieces as pieces, old_packs
-    from {access.moved_listings(owner)}
-    join {access.listings()} on listing.id = moved_listing.listing_id
-    join {access.packs()} on pack.id = listing.pack_id
-    where merge_id = {merge.id} order by listing.id
-    """)
-
-  moved_again = tx.all<Int>("""
-    select listing_id from {access.moved_listings(owner)} where merge_id = {merge.id}
-    intersect
-    select listing_id from {access.moved_listings(owner)}
-    join {access.merge_records(owner)} on merge_record.id = merge_id
-    where merge_id > {merge.id} and not is_undone
-    """)
-
-  (back, left) = sort_out(moved, Set.of(moved_again), merge.labeled.label_pack_id, merge.pieces)
+// Each has its old count already, since the merge put it on a pack of the entry's size.
+fn take_back_listings(owner: Owner, edit tx: Tx, merge: Record, ids: [Int]) {
   tx.execute("""
     update {access.listings_to_edit(owner)} set pack_id = {merge.entry_pack_id}
-    where id = any({back})
+    where id = any({ids})
     """)
-
-  left
 }
 
 // ## The packs
