@@ -6,7 +6,7 @@ import server/test_db
 import ./database
 import ./main
 import ./prices { Rupees }
-import ./shop { Entry, owner, with_three_entries }
+import ./shop { Entry, choices, owner, sizes, with_three_entries }
 
 with scenarios, Keys, keys.KeyChecks = shop.secrets()
 
@@ -15,25 +15,13 @@ fn merge(entry: Entry, selling: Rupees? = none) -> Int {
   shop.merge(entry, 1, 24, selling).int_at("merge_id")
 }
 
-// Returns what a scan offers the pack of 24 and the entries at, as in ["pack 45.00", "A 46.00"].
-fn offered() -> List<Text> {
-  scanned = owner().get("/scan?barcode=333")
-  List.filled_by(scanned.int_at("choices.size"), i => {
-    name = ["pack", "A", "B", "C"][scanned.int_at("choices.{i}.product_id") - 1]
-    "{name} {scanned.json_at("choices.{i}.selling_price")}"
-  })
-}
-
-fn offered_after_undo(merge_id: Int) -> List<Text> {
+fn choices_after_undo(merge_id: Int) -> List<Text> {
   expect shop.undo(merge_id).status() == 200
-  offered()
+  choices("333")
 }
 
 // These are all on the pack of 24.
-fn label_ids() -> List<Int> {
-  shown = owner().get("/products/1")
-  List.filled_by(shown.int_at("labels.size"), i => shown.int_at("labels.{i}.id"))
-}
+fn label_ids() -> List<Int> { shop.ints(owner().get("/products/1"), "labels", "id") }
 
 fn correct(selling: Rupees, printed: Rupees = 48) {
   id = label_ids()[0]
@@ -45,27 +33,27 @@ fn correct(selling: Rupees, printed: Rupees = 48) {
 test "an undo takes back the price of the merge that added a shared label" {
   with_three_entries((a, b, _) => {
     _ = (merge(a, 4.50), merge(b))
-    expect offered_after_undo(1) == ["pack 46.00", "A 46.00", "C 44.00"]
+    expect choices_after_undo(1) == ["Shampoo 24 48.00 46.00", "A 1 48.00 46.00", "C 1 48.00 44.00"]
     _ = merge(a)
-    expect offered() == ["pack 46.00", "C 44.00"]
+    expect choices("333") == ["Shampoo 24 48.00 46.00", "C 1 48.00 44.00"]
   })
 }
 
 test "an undone price doesn't come back once its entry has been merged again" {
   with_three_entries((a, b, _) => {
-    _ = (merge(a, 4.50), merge(b, 45), offered_after_undo(1), merge(a))
-    expect offered() == ["pack 45.00", "C 44.00"]
-    expect offered_after_undo(2) == ["pack 46.00", "B 47.00", "C 44.00"]
+    _ = (merge(a, 4.50), merge(b, 45), choices_after_undo(1), merge(a))
+    expect choices("333") == ["Shampoo 24 48.00 45.00", "C 1 48.00 44.00"]
+    expect choices_after_undo(2) == ["Shampoo 24 48.00 46.00", "B 1 48.00 47.00", "C 1 48.00 44.00"]
   })
 }
 
 test "an undone price doesn't come back with the undo of a later one" {
   with_three_entries((a, b, c) => {
     _ = (merge(a, 4.50), merge(b), merge(c, 45))
-    expect offered_after_undo(1) == ["pack 45.00", "A 46.00"]
-    expect offered_after_undo(3) == ["pack 46.00", "A 46.00", "C 44.00"]
-    expect offered_after_undo(2) == ["A 46.00", "B 47.00", "C 44.00"]
-    expect owner().get("/products/1").int_at("packs.size") == 1
+    expect choices_after_undo(1) == ["Shampoo 24 48.00 45.00", "A 1 48.00 46.00"]
+    expect choices_after_undo(3) == ["Shampoo 24 48.00 46.00", "A 1 48.00 46.00", "C 1 48.00 44.00"]
+    expect choices_after_undo(2) == ["A 1 48.00 46.00", "B 1 48.00 47.00", "C 1 48.00 44.00"]
+    expect sizes(1) == [1]
   })
 }
 
@@ -75,27 +63,27 @@ test "a correction outlasts the price of the merge that added a shared label" {
   with_three_entries((a, b, _) => {
     _ = (merge(a, 4.50), merge(b))
     correct(43)
-    expect offered_after_undo(1) == ["pack 43.00", "A 43.00", "C 44.00"]
+    expect choices_after_undo(1) == ["Shampoo 24 48.00 43.00", "A 1 48.00 43.00", "C 1 48.00 44.00"]
   })
 }
 
 test "a removed label's correction goes to the entry, even if another merge added the label" {
   with_three_entries((a, b, _) => {
-    _ = (merge(a), merge(b), offered_after_undo(1))
+    _ = (merge(a), merge(b), choices_after_undo(1))
     correct(45)
     expect shop.undo(2).json_at("entry.selling_price") == "45.00"
-    expect offered() == ["A 46.00", "B 45.00", "C 44.00"]
-    expect owner().get("/products/1").int_at("packs.size") == 1
+    expect choices("333") == ["A 1 48.00 46.00", "B 1 48.00 45.00", "C 1 48.00 44.00"]
+    expect sizes(1) == [1]
   })
 }
 
 test "only the entry whose undo removes the label takes its correction, and not a later given price" {
   with_three_entries((a, b, c) => {
-    _ = (merge(a), merge(b), offered_after_undo(1))
+    _ = (merge(a), merge(b), choices_after_undo(1))
     correct(45)
     _ = merge(c, 40)
-    expect offered_after_undo(2) == ["pack 40.00", "A 46.00", "B 47.00"]
-    expect offered_after_undo(3) == ["A 46.00", "B 47.00", "C 45.00"]
+    expect choices_after_undo(2) == ["Shampoo 24 48.00 40.00", "A 1 48.00 46.00", "B 1 48.00 47.00"]
+    expect choices_after_undo(3) == ["A 1 48.00 46.00", "B 1 48.00 47.00", "C 1 48.00 45.00"]
   })
 }
 
@@ -103,20 +91,21 @@ test "an entry takes a correction that was made before its merge, if the undo re
   with_three_entries((a, _, _) => {
     _ = merge(a)
     correct(46, printed: 50)
-    expect offered_after_undo(1) == ["pack 46.00", "A 46.00", "B 47.00", "C 44.00"]
+    expect choices_after_undo(1)
+      == ["Shampoo 24 50.00 46.00", "A 1 48.00 46.00", "B 1 48.00 47.00", "C 1 48.00 44.00"]
     correct(45)
-    expect offered_after_undo(merge(a)) == ["A 45.00", "B 47.00", "C 44.00"]
-    expect owner().get("/products/1").int_at("packs.size") == 1
+    expect choices_after_undo(merge(a)) == ["A 1 48.00 45.00", "B 1 48.00 47.00", "C 1 48.00 44.00"]
+    expect sizes(1) == [1]
   })
 }
 
 test "a correction back to a label's first price counts, but sending it as it is doesn't" {
-  (first_sent, waits_at) = each((Rupees(45), "B 46.00"), (Rupees(46), "B 47.00"))
+  (first_sent, waits_at) = each((Rupees(45), "B 1 48.00 46.00"), (Rupees(46), "B 1 48.00 47.00"))
   with_three_entries((a, b, _) => {
-    _ = (merge(a), merge(b), offered_after_undo(1))
+    _ = (merge(a), merge(b), choices_after_undo(1))
     correct(first_sent)
     correct(46)
-    expect offered_after_undo(2) == ["A 46.00", waits_at, "C 44.00"]
+    expect choices_after_undo(2) == ["A 1 48.00 46.00", waits_at, "C 1 48.00 44.00"]
   })
 }
 
@@ -125,9 +114,9 @@ test "a label that's sent with no selling price is corrected to sell at its prin
     _ = (merge(a, 45), merge(b))
     sent = owner().put("/labels/{label_ids()[0]}", `{"barcode":"333","printed_price":48}`)
     expect sent.json_at("selling_price") == "48.00"
-    expect offered_after_undo(1) == ["pack 48.00", "A 48.00", "C 44.00"]
-    expect offered_after_undo(2) == ["A 48.00", "B 48.00", "C 44.00"]
-    expect owner().get("/products/1").int_at("packs.size") == 1
+    expect choices_after_undo(1) == ["Shampoo 24 48.00 48.00", "A 1 48.00 48.00", "C 1 48.00 44.00"]
+    expect choices_after_undo(2) == ["A 1 48.00 48.00", "B 1 48.00 48.00", "C 1 48.00 44.00"]
+    expect sizes(1) == [1]
   })
 }
 
@@ -136,9 +125,9 @@ test "a waiting entry's correction is its own price, and no correction of the la
     own = owner().get("/products/{b.id}").int_at("labels.0.id")
     expect owner().put("/labels/{own}", shop.label_body("333", 48, 42)).status() == 200
     _ = (merge(b, 45), merge(a))
-    expect offered_after_undo(1) == ["pack 42.00", "B 42.00", "C 44.00"]
-    expect offered_after_undo(2) == ["A 46.00", "B 42.00", "C 44.00"]
-    expect owner().get("/products/1").int_at("packs.size") == 1
+    expect choices_after_undo(1) == ["Shampoo 24 48.00 42.00", "B 1 48.00 42.00", "C 1 48.00 44.00"]
+    expect choices_after_undo(2) == ["A 1 48.00 46.00", "B 1 48.00 42.00", "C 1 48.00 44.00"]
+    expect sizes(1) == [1]
   })
 }
 
@@ -176,19 +165,19 @@ fn with_earlier_book(rows: [Sql], scene: fn()) {
 
 test "the price that an earlier build added a label at can be taken back" {
   with_earlier_book([two_merges, a_gave_slip, sells_at_slip], () => {
-    expect offered() == ["pack 4.50", "C 44.00"]
-    expect offered_after_undo(1) == ["pack 46.00", "A 46.00", "C 44.00"]
+    expect choices("333") == ["Shampoo 24 48.00 4.50", "C 1 48.00 44.00"]
+    expect choices_after_undo(1) == ["Shampoo 24 48.00 46.00", "A 1 48.00 46.00", "C 1 48.00 44.00"]
     _ = merge(Entry { id: 2, pack_id: 2 })
-    expect offered() == ["pack 46.00", "C 44.00"]
+    expect choices("333") == ["Shampoo 24 48.00 46.00", "C 1 48.00 44.00"]
   })
 }
 
 test "that price doesn't come back with the undo of another that the earlier build gave" {
   with_earlier_book([two_merges, a_gave_slip, b_gave_45, sells_at_45], () => {
     _ = merge(Entry { id: 4, pack_id: 4 })
-    expect offered_after_undo(1) == ["pack 45.00", "A 46.00"]
-    expect offered_after_undo(2) == ["pack 46.00", "A 46.00", "B 47.00"]
-    expect offered_after_undo(3) == ["A 46.00", "B 47.00", "C 44.00"]
+    expect choices_after_undo(1) == ["Shampoo 24 48.00 45.00", "A 1 48.00 46.00"]
+    expect choices_after_undo(2) == ["Shampoo 24 48.00 46.00", "A 1 48.00 46.00", "B 1 48.00 47.00"]
+    expect choices_after_undo(3) == ["A 1 48.00 46.00", "B 1 48.00 47.00", "C 1 48.00 44.00"]
   })
 }
 
@@ -204,35 +193,36 @@ test "a correction that an earlier build saved goes to the entry, even from unde
   with_earlier_book(
     [two_merges, sells_at_45, "insert into given_price values (4, 2, 45, 43)"],
     () => {
-      expect offered_after_undo(1) == ["pack 45.00", "A 43.00", "C 44.00"]
-      expect offered_after_undo(2) == ["A 43.00", "B 43.00", "C 44.00"]
+      expect choices_after_undo(1)
+        == ["Shampoo 24 48.00 45.00", "A 1 48.00 43.00", "C 1 48.00 44.00"]
+      expect choices_after_undo(2) == ["A 1 48.00 43.00", "B 1 48.00 43.00", "C 1 48.00 44.00"]
     },
   )
 }
 
 test "a price that an earlier build's undo left behind stays, and counts as a correction" {
   with_earlier_book([two_merges, sells_at_slip, a_is_undone], () => {
-    expect offered() == ["pack 4.50", "A 46.00", "C 44.00"]
-    expect offered_after_undo(2) == ["A 46.00", "B 4.50", "C 44.00"]
+    expect choices("333") == ["Shampoo 24 48.00 4.50", "A 1 48.00 46.00", "C 1 48.00 44.00"]
+    expect choices_after_undo(2) == ["A 1 48.00 46.00", "B 1 48.00 4.50", "C 1 48.00 44.00"]
   })
 }
 
 test "an earlier build's label that's as it was added isn't taken for a corrected one" {
   with_earlier_book([two_merges, a_is_undone], () => {
-    expect offered_after_undo(2) == ["A 46.00", "B 47.00", "C 44.00"]
+    expect choices_after_undo(2) == ["A 1 48.00 46.00", "B 1 48.00 47.00", "C 1 48.00 44.00"]
   })
 }
 
 test "an earlier build's label that has outlived its merges was corrected, whatever its prices" {
   with_earlier_book([two_merges, "update merge_record set is_undone = true"], () => {
-    expect offered_after_undo(merge(Entry { id: 4, pack_id: 4 })) == ["C 46.00"]
+    expect choices_after_undo(merge(Entry { id: 4, pack_id: 4 })) == ["C 1 48.00 46.00"]
   })
 }
 
 test "so was one that a merge reused while it had another printed price" {
   with_earlier_book([two_merges, "update merge_record set printed_price = 50 where id = 2"], () => {
-    _ = (merge(Entry { id: 4, pack_id: 4 }), offered_after_undo(1), offered_after_undo(2))
-    expect offered_after_undo(3) == ["A 46.00", "B 47.00", "C 46.00"]
+    _ = (merge(Entry { id: 4, pack_id: 4 }), choices_after_undo(1), choices_after_undo(2))
+    expect choices_after_undo(3) == ["A 1 48.00 46.00", "B 1 50.00 47.00", "C 1 48.00 46.00"]
   })
 }
 
@@ -280,7 +270,7 @@ fn History.correct(edit self, printed: Rupees) {
 fn History.undo(edit self, which: Which) {
   undone = @standing[which].take() else return
   if undone.given is some(price) { @taken_back.push(price) }
-  after = offered_after_undo(undone.merge_id)
+  after = choices_after_undo(undone.merge_id)
   for price in @taken_back { expect not has_price(after, price) }
   for _, price in @corrected { expect has_price(after, price) }
 
@@ -288,8 +278,8 @@ fn History.undo(edit self, which: Which) {
   @corrected.retain((id, _) => remaining.has(id))
 }
 
-fn has_price(choices: [Text], price: Rupees) -> Bool {
-  choices.any(choice => choice.ends_with(" {price}"))
+fn has_price(offered: [Text], price: Rupees) -> Bool {
+  offered.any(choice => choice.ends_with(" {price}"))
 }
 
 test "no undo leaves an undone price on offer, or loses a corrected one" (steps: [Step; 16]) {

@@ -4,7 +4,7 @@ import server/scenarios { TestClient }
 import ./counting { Count }
 import ./prices { Rupees }
 import ./shop {
-  add_entry, add_label, add_order, add_pack, add_product, owner, whole_book, with_server,
+  add_entry, add_label, add_order, add_pack, add_product, choices, owner, whole_book, with_server,
 }
 
 with scenarios, Keys, keys.KeyChecks = shop.secrets()
@@ -365,30 +365,19 @@ fn add_book() -> Book {
   Book { single, strip, blue, raju }
 }
 
-// Returns the name, pack size, printed price and selling price of each of a scan's choices.
-fn offered(barcode: Str) -> List<Text> {
-  scanned = owner().get("/scan?barcode={barcode}")
-  List.filled_by(scanned.int_at("choices.size"), i => {
-    numbers = ["pieces", "printed_price", "selling_price"].map(
-      field => scanned.json_at("choices.{i}.{field}")
-    )
-    "{scanned.text_at("choices.{i}.name")} {numbers.join(" ")}"
-  })
-}
-
 test "a label that a merge adds sells at the given price" {
   with_server(() => {
     Book { single, blue, .. } = add_book()
     expect shop.preview(blue, single, 24, selling: 45).json_at("label")
       == `{"barcode":"333","printed_price":48.00,"selling_price":45.00,"is_new":true}`
-    expect offered("333") == ["blue thing 1 48.00 4.00"]
+    expect choices("333") == ["blue thing 1 48.00 4.00"]
 
     expect shop.merge(blue, single, 24, selling: 45).body
       == `{"merge_id":1,"label":{"id":5,"pack_id":4,"barcode":"333","printed_price":48.00,"selling_price":45.00},`
         + `"listings":[{"id":1,"supplier_id":1,"pack_id":4,"packs":10,"pieces":240,"cost":400.00}],`
         + `"orders":[{"id":1,"packs":48,"loose_pieces":0,"pieces":48}]}`
-    expect offered("333") == ["Shampoo 24 48.00 45.00"] and counts(0) == [single, 48, 0, 48]
-    expect offered("111") == ["Shampoo 1 2.00 2.00"]
+    expect choices("333") == ["Shampoo 24 48.00 45.00"] and counts(0) == [single, 48, 0, 48]
+    expect choices("111") == ["Shampoo 1 2.00 2.00"]
   })
 }
 
@@ -400,7 +389,7 @@ test "a price that's left out or null isn't given, but one of 0 is" {
     merged =
       owner().post("/entries/{blue.id}/merge", "\{\"pack_id\":{single},\"pieces\":24{field}}")
     expect merged.json_at("label.selling_price") == sells_at
-    expect offered("333") == ["Shampoo 24 48.00 {sells_at}"]
+    expect choices("333") == ["Shampoo 24 48.00 {sells_at}"]
   })
 }
 
@@ -419,7 +408,7 @@ test "a label that a merge reuses keeps its id, and takes any given price" {
     expect scanned.json_at("must_choose") == "true"
       and scanned.int_at("choices.0.label_id") == label_id
     expect scanned.json_at("choices.0.loose_piece_price") == loose
-    expect offered("222") == ["Shampoo 12 30.00 {sells_at}", "Shampoo 12 32.00 31.00"]
+    expect choices("222") == ["Shampoo 12 30.00 {sells_at}", "Shampoo 12 32.00 31.00"]
   })
 }
 
@@ -427,8 +416,8 @@ test "the given price is for the thing that was scanned, and not for the pack th
   with_server(() => {
     Book { strip, blue, .. } = add_book()
     expect shop.merge(blue, strip, 15, selling: 44.50).status() == 200
-    expect offered("333") == ["Shampoo 15 48.00 44.50"] and counts(0) == [strip, 2, 6, 30]
-    expect offered("222") == ["Shampoo 12 30.00 28.00", "Shampoo 12 32.00 31.00"]
+    expect choices("333") == ["Shampoo 15 48.00 44.50"] and counts(0) == [strip, 2, 6, 30]
+    expect choices("222") == ["Shampoo 12 30.00 28.00", "Shampoo 12 32.00 31.00"]
   })
 }
 
@@ -438,7 +427,7 @@ test "a refused merge changes no price" {
     (box, entry) = (add_pack(1, 144), add_entry("222", 30, 5))
     _ = add_order(1, entry.pack_id, 1)
     expect conflict(entry, box, 12, selling: 25) == "fraction_of_sealed_pack"
-    expect offered("222")
+    expect choices("222")
       == ["Shampoo 12 30.00 28.00", "Shampoo 12 32.00 31.00", "new thing 1 30.00 5.00"]
   })
 }
@@ -460,7 +449,7 @@ test "a given price has to be an amount, and only the owner gives one" {
       expect shown.status() == status and merged.status() == status
     }
 
-    expect offered("333") == ["blue thing 1 48.00 4.00"]
+    expect choices("333") == ["blue thing 1 48.00 4.00"]
     expect owner().get("/merges").json_at("items") == "[]"
   })
 }
@@ -487,7 +476,7 @@ test "a given price may equal the printed price, but not exceed it" {
     expect whole_book() == before and owner().get("/merges").json_at("items") == "[]"
 
     expect shop.merge(entry, strip, 12, selling: printed).status() == 200
-    expect offered("222").has("Shampoo 12 {printed} {printed}")
+    expect choices("222").has("Shampoo 12 {printed} {printed}")
   })
 }
 

@@ -50,7 +50,7 @@ test "a product is deleted with its packs" {
 
 fn names_with(part: Str) -> List<Text> {
   found = owner().get("/products?name={part.percent_encode()}")
-  List.filled_by(found.int_at("items.size"), i => found.text_at("items.{i}.name"))
+  shop.items(found, "items").map(item => found.text_at("{item}.name"))
 }
 
 const earlier_names: Sql = """

@@ -142,24 +142,47 @@ pub fn preview(entry: Entry, pack_id: Int, pieces: Int, selling: Rupees? = none)
 
 pub fn undo(merge_id: Int) -> Reply { owner().post("/merges/{merge_id}/undo", "") }
 
+// ## Reading the book
+
+// Returns the path of each item in one of the reply's lists, as in ["items.0", "items.1"].
+pub fn items(reply: Reply, list: Str) -> List<Text> {
+  List.filled_by(reply.int_at("{list}.size"), i => "{list}.{i}")
+}
+
+pub fn ints(reply: Reply, list: Str, field: Str) -> List<Int> {
+  items(reply, list).map(item => reply.int_at("{item}.{field}"))
+}
+
 // Returns these fields of an object in the reply, with spaces between them.
 pub fn line(reply: Reply, path: Str, fields: [Str]) -> Text {
   fields.map(field => reply.json_at("{path}.{field}")).join(" ")
 }
 
-// Returns a line for each item in one of the reply's lists.
 pub fn lines(reply: Reply, list: Str, fields: [Str]) -> List<Text> {
-  List.filled_by(reply.int_at("{list}.size"), i => line(reply, "{list}.{i}", fields))
+  items(reply, list).map(item => line(reply, item, fields))
+}
+
+// Returns the name, pack size, printed price and selling price of each of a scan's choices, as in
+// "Shampoo 24 48.00 45.00".
+pub fn choices(barcode: Str) -> List<Text> {
+  scanned = owner().get("/scan?barcode={barcode}")
+  expect scanned.json_at("must_choose") == "{scanned.int_at("choices.size") > 1}"
+  items(scanned, "choices").map(choice => {
+    numbers = line(scanned, choice, ["pieces", "printed_price", "selling_price"])
+    "{scanned.text_at("{choice}.name")} {numbers}"
+  })
+}
+
+// Returns the sizes of a product's packs.
+pub fn sizes(product_id: Int) -> List<Int> {
+  ints(owner().get("/products/{product_id}"), "packs", "pieces")
 }
 
 // Returns the ids in an undo's `orders`, `listings`, `left_orders` and `left_listings`.
 pub fn ids(undone: Reply) -> List<List<Int>> {
-  [("orders", ".id"), ("listings", ".id"), ("left_orders", ""), ("left_listings", "")].map(
-    ((list, field)) => List.filled_by(
-      undone.int_at("{list}.size"),
-      i => undone.int_at("{list}.{i}{field}"),
-    )
-  )
+  back = ["orders", "listings"].map(list => ints(undone, list, "id"))
+  left = ["left_orders", "left_listings"].map(list => json.decode<List<Int>>(undone.json_at(list)))
+  back + left
 }
 
 // This is all but the records of merges. It's one statement, since a request whose reply was lost

@@ -2,7 +2,10 @@ import keys
 import tasks
 import server/scenarios { Reply, TestClient, kill, start }
 import ./prices { Rupees }
-import ./shop { add_entry, add_order, ids, label_body, merge, owner, undo, whole_book, with_server }
+import ./shop {
+  add_entry, add_order, choices, ids, label_body, merge, owner, sizes, undo, whole_book,
+  with_server,
+}
 
 with scenarios, Keys, keys.KeyChecks = shop.secrets()
 
@@ -32,16 +35,8 @@ fn with_book(scene: fn(TestClient)) {
 }
 
 // Returns each order's id, pack and whole packs.
-fn all_orders() -> List<(Int, Int, Int)> {
-  listed = owner().get("/orders")
-  List.filled_by(
-    listed.int_at("items.size"),
-    i => (
-      listed.int_at("items.{i}.id"),
-      listed.int_at("items.{i}.pack_id"),
-      listed.int_at("items.{i}.packs"),
-    ),
-  )
+fn all_orders() -> List<Text> {
+  shop.lines(owner().get("/orders"), "items", ["id", "pack_id", "packs"])
 }
 
 // ## The entry, its orders and its listings
@@ -76,7 +71,7 @@ test "an undo leaves the orders and listings that have been corrected, added or 
     listings = owner().get("/listings").body
 
     expect ids(undo(1)) == [[1], [], [khans], [1]]
-    expect all_orders() == [(1, blue.pack_id, 2), (khans, single, 72), (new, single, 2)]
+    expect all_orders() == ["1 {blue.pack_id} 2", "{khans} {single} 72", "{new} {single} 2"]
     expect owner().get("/listings").body == listings
   })
 }
@@ -109,11 +104,11 @@ test "an undo leaves an order and a listing that a later merge has moved" {
     expect owner().put("/listings/1", shop.listing_body(mehta, b.pack_id, 10, 400)).status() == 200
     expect merge(b, single, 24).status() == 200
 
-    expect ids(undo(1)) == [[], [], [1], [1]] and all_orders() == [(1, single, 48)]
+    expect ids(undo(1)) == [[], [], [1], [1]] and all_orders() == ["1 {single} 48"]
     expect owner().get("/listings").json_at("items")
       == `[{"id":1,"supplier_id":1,"pack_id":5,"packs":10,"pieces":240,"cost":400.00}]`
 
-    expect ids(undo(2)) == [[1], [1], [], []] and all_orders() == [(1, b.pack_id, 2)]
+    expect ids(undo(2)) == [[1], [1], [], []] and all_orders() == ["1 {b.pack_id} 2"]
     expect owner().get("/listings").json_at("items")
       == `[{"id":1,"supplier_id":1,"pack_id":3,"packs":10,"pieces":10,"cost":400.00}]`
   })
@@ -129,7 +124,7 @@ test "a later merge that has been undone doesn't keep an order or a listing from
 
     expect owner().put("/orders/1", shop.order_body(shah, single, 48)).status() == 200
     expect owner().put("/listings/1", shop.listing_body(mehta, packed, 10, 400)).status() == 200
-    expect ids(undo(1)) == [[1], [1], [], []] and all_orders() == [(1, blue.pack_id, 2)]
+    expect ids(undo(1)) == [[1], [1], [], []] and all_orders() == ["1 {blue.pack_id} 2"]
   })
 }
 
@@ -138,7 +133,7 @@ test "an undo doesn't touch a larger order from an earlier merge, which can stil
     older = add_order(shah, single, 1)
     expect shop.database_accepts("update regular_order set packs = 2000000 where id = {older}")
     expect merge(blue, single, 24).status() == 200 and undo(1).status() == 200
-    expect all_orders() == [(1, blue.pack_id, 2), (older, single, 2_000_000)]
+    expect all_orders() == ["1 {blue.pack_id} 2", "{older} {single} 2000000"]
 
     for (packs, status) in [(2_000_000, 400), (1_500_000, 400), (1_000_000, 200)] {
       expect owner().put("/orders/{older}", shop.order_body(shah, single, packs)).status() == status
@@ -199,23 +194,6 @@ test "only the owner undoes a merge, and only once" {
 
 // ## The label and the packs
 
-// Returns the product, pack size, printed price and selling price of each of a scan's choices.
-fn choices(barcode: Str) -> List<Text> {
-  scanned = owner().get("/scan?barcode={barcode}")
-  count = scanned.int_at("choices.size")
-  expect scanned.json_at("must_choose") == "{count > 1}"
-  List.filled_by(count, i => {
-    fields = ["product_id", "pieces", "printed_price", "selling_price"]
-    fields.map(field => scanned.json_at("choices.{i}.{field}")).join(" ")
-  })
-}
-
-// Returns the sizes of Shampoo's packs.
-fn sizes() -> List<Int> {
-  shown = owner().get("/products/{shampoo}")
-  List.filled_by(shown.int_at("packs.size"), i => shown.int_at("packs.{i}.pieces"))
-}
-
 fn correct_label(merged: Reply, body: Str) {
   expect owner().put("/labels/{merged.int_at("label.id")}", body).status() == 200
 }
@@ -248,7 +226,7 @@ test "a strip that was merged as one piece is taken back, and merged again as 24
     expect undone.int_at("orders.0.packs") == 2 and undone.int_at("listings.0.packs") == 10
     expect whole_book() == rows and all_that_can_be_read() == replies
 
-    expect merge(blue, single, 24).status() == 200 and all_orders() == [(1, single, 48)]
+    expect merge(blue, single, 24).status() == 200 and all_orders() == ["1 {single} 48"]
     both = owner().get("/merges")
     expect both.int_at("items.size") == 2
     expect both.json_at("items.0.is_undone") == "true"
@@ -256,7 +234,7 @@ test "a strip that was merged as one piece is taken back, and merged again as 24
 
     again = undo(first)
     expect again.status() == 409 and again.text_at("code") == "already_undone"
-    expect all_orders() == [(1, single, 48)]
+    expect all_orders() == ["1 {single} 48"]
   })
 }
 
@@ -274,19 +252,21 @@ test "an undo keeps an order's new days, a listing's new cost and the label's ne
       == `[{"id":1,"customer_id":1,"pack_id":3,"packs":2,"loose_pieces":0,"pieces":2,"every_days":14}]`
     expect undone.json_at("listings")
       == `[{"id":1,"supplier_id":1,"pack_id":3,"packs":10,"pieces":10,"cost":380.00}]`
-    expect choices("333") == ["2 1 48.00 45.00"] and sizes() == [1, 12]
+    expect choices("333") == ["blue thing 1 48.00 45.00"] and sizes(shampoo) == [1, 12]
   })
 }
 
 test "a label that two merges share stays until both are undone" {
-  (one, other, waiting) = each((1, 2, "2 1 48.00 48.00"), (2, 1, "3 1 48.00 40.00"))
+  (one, other, waiting) =
+    each((1, 2, "blue thing 1 48.00 48.00"), (2, 1, "new thing 1 48.00 40.00"))
   with_book(_ => {
     second = add_entry("333", 48, 40)
     expect merge(blue, single, 24).status() == 200 and merge(second, single, 24).status() == 200
 
-    expect undo(one).status() == 200 and choices("333") == ["1 24 48.00 48.00", waiting]
-    expect undo(other).status() == 200 and choices("333") == ["2 1 48.00 48.00", "3 1 48.00 40.00"]
-    expect sizes() == [1, 12]
+    expect undo(one).status() == 200 and choices("333") == ["Shampoo 24 48.00 48.00", waiting]
+    expect undo(other).status() == 200
+      and choices("333") == ["blue thing 1 48.00 48.00", "new thing 1 48.00 40.00"]
+    expect sizes(shampoo) == [1, 12]
   })
 }
 
@@ -304,15 +284,15 @@ test "the owner's own label stays, and the entry gets its own selling price back
   with_book(_ => {
     merged = merge(add_entry("222", 30, 5), strip, 12)
     expect undo(merged.int_at("merge_id")).status() == 200
-    expect choices("222") == ["1 12 30.00 28.00", "3 1 30.00 5.00"]
+    expect choices("222") == ["Shampoo 12 30.00 28.00", "new thing 1 30.00 5.00"]
   })
 }
 
 test "a label whose printed price has been corrected stays, with its pack" {
   with_book(_ => {
     correct_label(merge(blue, single, 24), label_body("333", 50, 50))
-    expect ids(undo(1)) == [[1], [1], [], []] and sizes() == [1, 12, 24]
-    expect choices("333") == ["1 24 50.00 50.00", "2 1 48.00 48.00"]
+    expect ids(undo(1)) == [[1], [1], [], []] and sizes(shampoo) == [1, 12, 24]
+    expect choices("333") == ["Shampoo 24 50.00 50.00", "blue thing 1 48.00 48.00"]
   })
 }
 
@@ -320,13 +300,15 @@ test "a label whose barcode has been corrected stays, and keeps its selling pric
   with_book(_ => {
     correct_label(merge(blue, single, 24), label_body("334", 48, 45))
     expect undo(1).status() == 200
-    expect choices("334") == ["1 24 48.00 45.00"] and choices("333") == ["2 1 48.00 48.00"]
+    expect choices("334") == ["Shampoo 24 48.00 45.00"]
+      and choices("333") == ["blue thing 1 48.00 48.00"]
   })
 }
 
 // If it's corrected back, it's as it was added, but the entry at 50 wouldn't offer its price.
 test "a corrected label isn't removed by the undo of a merge that reused it" {
-  (printed, stays) = each((Rupees(50), "1 24 50.00 45.00"), (Rupees(48), "1 24 48.00 45.00"))
+  (printed, stays) =
+    each((Rupees(50), "Shampoo 24 50.00 45.00"), (Rupees(48), "Shampoo 24 48.00 45.00"))
   with_book(_ => {
     merged = merge(blue, single, 24)
     correct_label(merged, label_body("333", 50, 45))
@@ -335,7 +317,7 @@ test "a corrected label isn't removed by the undo of a merge that reused it" {
 
     correct_label(merged, label_body("333", printed, 45))
     expect undo(2).status() == 200
-    expect choices("333") == [stays, "2 1 48.00 48.00", "3 1 50.00 50.00"]
+    expect choices("333") == [stays, "blue thing 1 48.00 48.00", "new thing 1 50.00 50.00"]
   })
 }
 
@@ -345,11 +327,12 @@ test "a label or a pack that the owner deleted and added again is her own" {
     expect owner().delete("/packs/{merged.int_at("label.pack_id")}").status() == 204
     own = shop.add_pack(shampoo, 24)
     label = shop.add_label(own, "444", 48, 45)
-    expect undo(1).status() == 200 and choices("444") == ["1 24 48.00 45.00", "3 1 48.00 48.00"]
+    expect undo(1).status() == 200
+      and choices("444") == ["Shampoo 24 48.00 45.00", "new thing 1 48.00 48.00"]
 
     expect owner().delete("/labels/{label}").status() == 204
     expect merge(blue, own, 24).status() == 200 and undo(2).status() == 200
-    expect choices("333") == ["2 1 48.00 48.00"] and sizes() == [1, 12, 24]
+    expect choices("333") == ["blue thing 1 48.00 48.00"] and sizes(shampoo) == [1, 12, 24]
   })
 }
 
@@ -363,7 +346,7 @@ test "a pack that a merge added stays while anything is on it" {
       else => add_order(shah, added, 1)
     }
 
-    expect undo(1).status() == 200 and sizes() == [1, 12, 24]
+    expect undo(1).status() == 200 and sizes(shampoo) == [1, 12, 24]
   })
 }
 
@@ -371,8 +354,8 @@ test "a pack that one merge added goes with the last of another's orders" {
   with_book(_ => {
     added = merge(add_entry("444", 24), single, 24).int_at("label.pack_id")
     expect merge(blue, added, 48).status() == 200
-    expect undo(1).status() == 200 and sizes() == [1, 12, 24, 48]
-    expect undo(2).status() == 200 and sizes() == [1, 12]
+    expect undo(1).status() == 200 and sizes(shampoo) == [1, 12, 24, 48]
+    expect undo(2).status() == 200 and sizes(shampoo) == [1, 12]
   })
 }
 
@@ -383,9 +366,9 @@ test "an empty pack that a merge added goes only with the undo of one that put s
     expect owner().delete("/labels/{first.int_at("label.id")}").status() == 204
 
     expect merge(add_entry("555", 48), added, 48).status() == 200
-    expect undo(2).status() == 200 and sizes() == [1, 12, 24]
+    expect undo(2).status() == 200 and sizes(shampoo) == [1, 12, 24]
     expect merge(blue, single, 24).status() == 200
-    expect undo(3).status() == 200 and sizes() == [1, 12]
+    expect undo(3).status() == 200 and sizes(shampoo) == [1, 12]
   })
 }
 
@@ -395,10 +378,10 @@ test "a pack that a merge added goes even if it may now be opened, and the next 
     expect owner().put("/packs/{added}", `{"is_sealed":false}`).status() == 200
     expect owner().get("/scan?barcode=333").json_at("choices.0.loose_piece_price") == "1.87"
 
-    expect undo(1).status() == 200 and sizes() == [1]
-    expect choices("333") == ["2 1 48.00 46.00", "3 1 48.00 47.00", "4 1 48.00 44.00"]
+    expect undo(1).status() == 200 and sizes(shampoo) == [1]
+    expect choices("333") == ["A 1 48.00 46.00", "B 1 48.00 47.00", "C 1 48.00 44.00"]
 
-    expect merge(a, single, 24).status() == 200 and choices("333")[0] == "1 24 48.00 46.00"
+    expect merge(a, single, 24).status() == 200 and choices("333")[0] == "Shampoo 24 48.00 46.00"
     scanned = owner().get("/scan?barcode=333")
     expect scanned.json_at("choices.0.is_sealed") == "true"
     expect not scanned.contains("loose_piece_price")
@@ -412,7 +395,7 @@ test "the entry waits again at its own price, unless the owner has corrected the
   with_book(_ => {
     merged = merge(blue, single, 24, selling: 45)
     if sent is some(selling) { correct_label(merged, label_body("333", 48, selling)) }
-    expect undo(1).status() == 200 and choices("333") == ["2 1 48.00 {waits_at}"]
+    expect undo(1).status() == 200 and choices("333") == ["blue thing 1 48.00 {waits_at}"]
   })
 }
 
@@ -469,8 +452,13 @@ test "an entry takes a correction of its label, and not the price that a later m
     expect merge(add_entry("333", 48, 4), single, 24, selling: 40).status() == 200
 
     expect undo(first).status() == 200 and undo(second).status() == 200
-    waiting = if is_corrected { "2 1 48.00 44.00" } else { "2 1 48.00 48.00" }
-    other = if is_corrected and second == 2 { "3 1 48.00 44.00" } else { "3 1 48.00 4.00" }
+    waiting = if is_corrected { "blue thing 1 48.00 44.00" } else { "blue thing 1 48.00 48.00" }
+    other = if is_corrected and second == 2 {
+      "new thing 1 48.00 44.00"
+    } else {
+      "new thing 1 48.00 4.00"
+    }
+
     expect choices("333") == [waiting, other]
   })
 }
@@ -479,7 +467,8 @@ test "a label that outlives the merge that added it goes back to that entry's pr
   with_book(_ => {
     expect merge(add_entry("333", 48, 4), single, 24, selling: 45).status() == 200
     expect merge(blue, single, 24).status() == 200
-    expect undo(1).status() == 200 and choices("333") == ["1 24 48.00 4.00", "3 1 48.00 4.00"]
+    expect undo(1).status() == 200
+      and choices("333") == ["Shampoo 24 48.00 4.00", "new thing 1 48.00 4.00"]
   })
 }
 
@@ -559,7 +548,8 @@ test "an undo doesn't take away the label that another merge is reusing just the
       if i == 0 { undo(1).status() } else { merge(second, single, 24).status() }
     }))
 
-    expect statuses == [200, 200] and choices("333") == ["1 24 48.00 48.00", "2 1 48.00 48.00"]
+    expect statuses == [200, 200]
+      and choices("333") == ["Shampoo 24 48.00 48.00", "blue thing 1 48.00 48.00"]
   })
 }
 
@@ -572,9 +562,9 @@ test "a correction that races an undo is never overwritten" {
       else => owner().put("/labels/{label}", label_body("333", 48, 45)).status()
     }))
 
-    expect statuses is [200, 200, 200 | 404] and all_orders() == [(1, single, 72)]
+    expect statuses is [200, 200, 200 | 404] and all_orders() == ["1 {single} 72"]
     expect choices("333")
-      == [if statuses[2] == 200 { "2 1 48.00 45.00" } else { "2 1 48.00 48.00" }]
+      == [if statuses[2] == 200 { "blue thing 1 48.00 45.00" } else { "blue thing 1 48.00 48.00" }]
   })
 }
 
@@ -591,7 +581,7 @@ test "what's added to a pack just as an undo would remove it is kept, or else tu
       owner().post("/packs/{added}/labels", label_body("444", 50, 50)).status()
     }))
 
-    expect statuses is [200, 201 | 404] and sizes().has(24) == (statuses[1] == 201)
+    expect statuses is [200, 201 | 404] and sizes(shampoo).has(24) == (statuses[1] == 201)
     is_saved = all_orders().size == 2 or owner().get("/scan?barcode=444").status() == 200
     expect is_saved == (statuses[1] == 201)
   })
@@ -625,7 +615,7 @@ test "prices that are given to one label and taken back at once leave it as it w
     expect replies.all(reply => reply.status() == 200)
     [earlier, later] =
       replies[1..].sorted_by(reply => reply.int_at("merge_id")) else panic("there are two merges")
-    expect choices("222")[0] == "1 12 30.00 {later.json_at("label.selling_price")}"
+    expect choices("222")[0] == "Shampoo 12 30.00 {later.json_at("label.selling_price")}"
     expect price_after_undo(later.int_at("merge_id")) == earlier.json_at("label.selling_price")
     expect undo(earlier.int_at("merge_id")).status() == 200 and whole_book() == before
   })
@@ -639,7 +629,8 @@ test "a correction that races the undo of a given price is never overwritten" {
       owner().put("/labels/{label}", label_body("222", 26, 25)).status()
     }))
 
-    expect statuses == [200, 200] and choices("222") == ["1 12 26.00 25.00", "3 1 30.00 5.00"]
+    expect statuses == [200, 200]
+      and choices("222") == ["Shampoo 12 26.00 25.00", "new thing 1 30.00 5.00"]
   })
 }
 
@@ -653,7 +644,7 @@ test "whatever fails, a price that's given with a retried merge can be taken bac
 
     _ = simulate(() => retrying.post(path, body))
     merge_id = retrying.post(path, body).int_at("merge_id")
-    expect choices("222") == ["1 12 30.00 25.00"]
+    expect choices("222") == ["Shampoo 12 30.00 25.00"]
     expect undo(merge_id).status() == 200 and whole_book() == before
   })
 }
