@@ -3,16 +3,17 @@ import keys
 import server/db { Schema }
 import server/scenarios
 import server/test_db
+import ./books { shampoo, single, with_three_entries }
 import ./database
 import ./main
 import ./prices { Rupees }
-import ./shop { Entry, choices, owner, sizes, with_three_entries }
+import ./shop { Entry, choices, owner, sizes }
 
 with scenarios, Keys, keys.KeyChecks = shop.secrets()
 
 // Merges the entry as 24 singles, and returns the merge's id.
 fn merge(entry: Entry, selling: Rupees? = none) -> Int {
-  shop.merge(entry, 1, 24, selling).int_at("merge_id")
+  shop.merge(entry, single, 24, selling).int_at("merge_id")
 }
 
 fn choices_after_undo(merge_id: Int) -> List<Text> {
@@ -21,7 +22,9 @@ fn choices_after_undo(merge_id: Int) -> List<Text> {
 }
 
 // These are all on the pack of 24.
-fn label_ids() -> List<Int> { shop.ints(owner().get("/products/1"), "labels", "id") }
+fn label_ids() -> List<Int> {
+  shop.ints(owner().get("/products/{shampoo}"), "labels", "id")
+}
 
 fn correct(selling: Rupees, printed: Rupees = 48) {
   id = label_ids()[0]
@@ -53,7 +56,7 @@ test "an undone price doesn't come back with the undo of a later one" {
     expect choices_after_undo(1) == ["Shampoo 24 48.00 45.00", "A 1 48.00 46.00"]
     expect choices_after_undo(3) == ["Shampoo 24 48.00 46.00", "A 1 48.00 46.00", "C 1 48.00 44.00"]
     expect choices_after_undo(2) == ["A 1 48.00 46.00", "B 1 48.00 47.00", "C 1 48.00 44.00"]
-    expect sizes(1) == [1]
+    expect sizes(shampoo) == [1]
   })
 }
 
@@ -73,7 +76,7 @@ test "a removed label's correction goes to the entry, even if another merge adde
     correct(45)
     expect shop.undo(2).json_at("entry.selling_price") == "45.00"
     expect choices("333") == ["A 1 48.00 46.00", "B 1 48.00 45.00", "C 1 48.00 44.00"]
-    expect sizes(1) == [1]
+    expect sizes(shampoo) == [1]
   })
 }
 
@@ -95,7 +98,7 @@ test "an entry takes a correction that was made before its merge, if the undo re
       == ["Shampoo 24 50.00 46.00", "A 1 48.00 46.00", "B 1 48.00 47.00", "C 1 48.00 44.00"]
     correct(45)
     expect choices_after_undo(merge(a)) == ["A 1 48.00 45.00", "B 1 48.00 47.00", "C 1 48.00 44.00"]
-    expect sizes(1) == [1]
+    expect sizes(shampoo) == [1]
   })
 }
 
@@ -116,7 +119,7 @@ test "a label that's sent with no selling price is corrected to sell at its prin
     expect sent.json_at("selling_price") == "48.00"
     expect choices_after_undo(1) == ["Shampoo 24 48.00 48.00", "A 1 48.00 48.00", "C 1 48.00 44.00"]
     expect choices_after_undo(2) == ["A 1 48.00 48.00", "B 1 48.00 48.00", "C 1 48.00 44.00"]
-    expect sizes(1) == [1]
+    expect sizes(shampoo) == [1]
   })
 }
 
@@ -127,7 +130,7 @@ test "a waiting entry's correction is its own price, and no correction of the la
     _ = (merge(b, 45), merge(a))
     expect choices_after_undo(1) == ["Shampoo 24 48.00 42.00", "B 1 48.00 42.00", "C 1 48.00 44.00"]
     expect choices_after_undo(2) == ["A 1 48.00 46.00", "B 1 48.00 42.00", "C 1 48.00 44.00"]
-    expect sizes(1) == [1]
+    expect sizes(shampoo) == [1]
   })
 }
 
@@ -250,7 +253,7 @@ fn History.new_price(edit self) -> Rupees { replace(edit @next_price, @next_pric
 
 fn History.merge(edit self, which: Which, gives_price: Bool) {
   given = if gives_price { some(@new_price()) } else { none }
-  merged = shop.merge(@entries[which], 1, 24, given)
+  merged = shop.merge(@entries[which], single, 24, given)
   @standing[which] = Standing { merge_id: merged.int_at("merge_id"), given }
   id = merged.int_at("label.id")
   @label_id = id

@@ -155,9 +155,7 @@ fn Model.order_and_list(edit self, product_id: Int, pack_id: Int, pack_size: Int
 }
 
 fn Model.enter(edit self, helper: TestClient, tag: Tag, counts: [Few]) {
-  body = shop.entry_body(tag.code.name, tag.printed_price(), tag.selling_price())
-  added = helper.post("/entries", body)
-  entry = Entry { id: added.int_at("id"), pack_id: added.int_at("pack_id") }
+  entry = shop.add_entry(tag.code.name, tag.printed_price(), tag.selling_price(), helper: helper)
   @waiting.push(entry)
   expect @add_label(ModelLabel { product_id: entry.id, pieces: 1, tag })
   for count in counts { @order_and_list(entry.id, entry.pack_id, 1, count) }
@@ -640,8 +638,7 @@ fn set_up_shop(name: Str) -> Customer {
 
   _ = shop.add_pack(product, 144)
   expect owner().delete("/packs/{shop.add_pack(product, 48)}").status() == 204
-  discounted = `{"name":"soap","barcode":"892","printed_price":35,"selling_price":34}`
-  expect helper.post("/entries", discounted).status() == 201
+  _ = shop.add_entry("892", 35, 34, "soap", helper)
   expect helper.get("/scan?barcode=890").status() == 200
   fortnightly = shop.order_body(customer, tray, 2, every_days: 14)
   order = shop.add_order(customer, tray, 2)

@@ -1,5 +1,6 @@
 import keys
 import server/scenarios
+import ./books { with_three_entries }
 import ./shop { add_entry, add_pack, add_product, owner, with_server }
 
 with scenarios, Keys, keys.KeyChecks = shop.secrets()
@@ -70,10 +71,10 @@ test "a record doesn't stop anything from being deleted" {
 }
 
 test "each of an entry's merges keeps its own name and size, even once the entry is deleted" {
-  shop.with_three_entries((a, _, _) => {
-    expect shop.merge(a, 1, 24).status() == 200 and shop.undo(1).status() == 200
+  with_three_entries((a, _, _) => {
+    expect shop.merge(a, books.single, 24).status() == 200 and shop.undo(1).status() == 200
     expect owner().put("/products/{a.id}", `{"name":"blue strip"}`).status() == 200
-    expect shop.merge(a, 1, 12).status() == 200 and shop.undo(2).status() == 200
+    expect shop.merge(a, books.single, 12).status() == 200 and shop.undo(2).status() == 200
     expect owner().delete("/products/{a.id}").status() == 204
 
     expect shop.lines(owner().get("/merges"), "items", ["name", "pieces", "is_undone"])

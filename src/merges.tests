@@ -1,6 +1,7 @@
 import keys
 import tasks
 import server/scenarios { TestClient }
+import ./books { blue, single, strip, with_blue_thing, with_shampoo }
 import ./counting { Count }
 import ./prices { Rupees }
 import ./shop {
@@ -17,19 +18,19 @@ fn counts(index: Int) -> List<Int> {
 
 test "the entry turns out to be a strip of twelve sachets" {
   with_server(() => {
-    (strip, entry) = (add_pack(add_product("Shampoo"), 12), add_entry("890", 24))
+    (dozen, entry) = (add_pack(add_product("Shampoo"), 12), add_entry("890", 24))
     _ = add_order(shop.add_customer("Mrs Shah"), entry.pack_id, 2)
     _ = shop.add_listing(shop.add_supplier("Mehta"), entry.pack_id, 10, 199.99)
 
-    merged = shop.merge(entry, strip, 12)
+    merged = shop.merge(entry, dozen, 12)
     expect merged.json_at("orders") == `[{"id":1,"packs":2,"loose_pieces":0,"pieces":24}]`
     expect merged.json_at("listings")
       == `[{"id":1,"supplier_id":1,"pack_id":1,"packs":10,"pieces":120,"cost":199.99}]`
-    expect counts(0) == [strip, 2, 0, 24]
+    expect counts(0) == [dozen, 2, 0, 24]
 
     scanned = owner().get("/scan?barcode=890")
     expect scanned.int_at("choices.size") == 1 and scanned.text_at("choices.0.name") == "Shampoo"
-    expect scanned.int_at("choices.0.pack_id") == strip
+    expect scanned.int_at("choices.0.pack_id") == dozen
     expect scanned.json_at("suppliers.0.listing") == merged.json_at("listings.0")
     expect owner().get("/entries").int_at("items.size") == 0
   })
@@ -104,7 +105,7 @@ test "each order keeps its customer and its days, and each listing its supplier 
 
 test "a merge that needs a fraction of a sealed pack is refused, and changes nothing" {
   with_server(() => {
-    (strip, entry) = (add_pack(add_product("Shampoo"), 12), add_entry("890", 2))
+    (dozen, entry) = (add_pack(add_product("Shampoo"), 12), add_entry("890", 2))
     for count in [24, 30] {
       _ = add_order(shop.add_customer("Someone"), entry.pack_id, count)
     }
@@ -112,50 +113,50 @@ test "a merge that needs a fraction of a sealed pack is refused, and changes not
     _ = shop.add_listing(shop.add_supplier("Mehta"), entry.pack_id, 100, 160)
     before = whole_book()
 
-    refused = shop.merge(entry, strip, 1)
+    refused = shop.merge(entry, dozen, 1)
     expect refused.status() == 409 and refused.text_at("code") == "fraction_of_sealed_pack"
     expect refused.contains("order 2 is for 30 pieces")
-    expect shop.preview(entry, strip, 1).body == refused.body
+    expect shop.preview(entry, dozen, 1).body == refused.body
     expect whole_book() == before
 
-    expect owner().put("/packs/{strip}", `{"is_sealed":false}`).status() == 200
-    expect shop.merge(entry, strip, 1).status() == 200
-    expect counts(0) == [strip, 2, 0, 24] and counts(1) == [strip, 2, 6, 30]
+    expect owner().put("/packs/{dozen}", `{"is_sealed":false}`).status() == 200
+    expect shop.merge(entry, dozen, 1).status() == 200
+    expect counts(0) == [dozen, 2, 0, 24] and counts(1) == [dozen, 2, 6, 30]
   })
 }
 
 test "a merge that would leave an order of over a million packs is refused, and changes nothing" {
   with_server(() => {
-    (single, entry) = (add_pack(add_product("Shampoo"), 1), add_entry("333", 48))
+    (sachet, entry) = (add_pack(add_product("Shampoo"), 1), add_entry("333", 48))
     shah = shop.add_customer("Mrs Shah")
     order = add_order(shah, entry.pack_id, 2_000)
     before = whole_book()
 
-    shown = shop.preview(entry, single, 1_000)
-    refused = shop.merge(entry, single, 1_000)
+    shown = shop.preview(entry, sachet, 1_000)
+    refused = shop.merge(entry, sachet, 1_000)
     expect refused.status() == 409 and refused.text_at("code") == "too_many_packs"
     expect refused.contains("order 1 would come to 2000000 packs")
     expect shown.status() == 409 and shown.body == refused.body
     expect whole_book() == before
 
-    expect shop.merge(entry, single, 500).status() == 200
-    expect counts(0) == [single, 1_000_000, 0, 1_000_000]
-    fortnightly = shop.order_body(shah, single, 1_000_000, every_days: 14)
+    expect shop.merge(entry, sachet, 500).status() == 200
+    expect counts(0) == [sachet, 1_000_000, 0, 1_000_000]
+    fortnightly = shop.order_body(shah, sachet, 1_000_000, every_days: 14)
     expect owner().put("/orders/{order}", fortnightly).status() == 200
   })
 }
 
 test "a million packs may have loose pieces besides" {
   with_server(() => {
-    strip = add_pack(add_product("Shampoo"), 12, is_sealed: false)
+    dozen = add_pack(add_product("Shampoo"), 12, is_sealed: false)
     (entry, shah) = (add_entry("333", 48), shop.add_customer("Mrs Shah"))
     order = add_order(shah, entry.pack_id, 923_077)
 
-    refused = shop.merge(entry, strip, 14)
+    refused = shop.merge(entry, dozen, 14)
     expect refused.status() == 409 and refused.text_at("code") == "too_many_packs"
-    expect shop.merge(entry, strip, 13).status() == 200
-    expect counts(0) == [strip, 1_000_000, 1, 12_000_001]
-    expect owner().put("/orders/{order}", shop.order_body(shah, strip, 1_000_000, 1)).status()
+    expect shop.merge(entry, dozen, 13).status() == 200
+    expect counts(0) == [dozen, 1_000_000, 1, 12_000_001]
+    expect owner().put("/orders/{order}", shop.order_body(shah, dozen, 1_000_000, 1)).status()
       == 200
   })
 }
@@ -183,18 +184,18 @@ test "a fraction of a sealed pack is the refusal, even if an earlier order has t
 
 test "a larger order from an earlier merge stays as it is, and can be read, reduced and deleted" {
   with_server(() => {
-    (single, entry) = (add_pack(add_product("Shampoo"), 1), add_entry("333", 48))
+    (sachet, entry) = (add_pack(add_product("Shampoo"), 1), add_entry("333", 48))
     shah = shop.add_customer("Mrs Shah")
-    _ = (add_order(shah, single, 1), add_order(shah, single, 1))
+    _ = (add_order(shah, sachet, 1), add_order(shah, sachet, 1))
     expect shop.database_accepts("update regular_order set packs = 2000000")
 
     _ = add_order(shah, entry.pack_id, 2)
-    expect shop.merge(entry, single, 12).status() == 200
-    expect owner().put("/packs/{single}", `{"is_sealed":false}`).status() == 200
-    expect counts(0) == [single, 2_000_000, 0, 2_000_000]
+    expect shop.merge(entry, sachet, 12).status() == 200
+    expect owner().put("/packs/{sachet}", `{"is_sealed":false}`).status() == 200
+    expect counts(0) == [sachet, 2_000_000, 0, 2_000_000]
 
-    expect owner().put("/orders/1", shop.order_body(shah, single, 1_000_001)).status() == 400
-    expect owner().put("/orders/1", shop.order_body(shah, single, 2_000)).int_at("packs") == 2_000
+    expect owner().put("/orders/1", shop.order_body(shah, sachet, 1_000_001)).status() == 400
+    expect owner().put("/orders/1", shop.order_body(shah, sachet, 2_000)).int_at("packs") == 2_000
     expect owner().delete("/orders/2").status() == 204
   })
 }
@@ -235,36 +236,27 @@ test "a preview shows the orders as the merge will leave them, and changes nothi
 
 test "only a counter entry is merged, only into a real pack, and only once" {
   with_server(() => {
-    (strip, entry) = (add_pack(add_product("Shampoo"), 12), add_entry("890", 24))
-    _ = add_label(strip, "891", 24, 24)
-    expect owner().post("/entries/1/merge", shop.merge_body(strip, 12)).status() == 404
+    (dozen, entry) = (add_pack(add_product("Shampoo"), 12), add_entry("890", 24))
+    _ = add_label(dozen, "891", 24, 24)
+    expect owner().post("/entries/1/merge", shop.merge_body(dozen, 12)).status() == 404
     expect shop.merge(entry, 99, 12).status() == 404
-    expect shop.merge(entry, strip, 0).status() == 400
+    expect shop.merge(entry, dozen, 0).status() == 400
     for pack_id in [entry.pack_id, add_entry("892", 24).pack_id] {
       expect shop.merge(entry, pack_id, 1).text_at("code") == "into_counter_entry"
     }
 
-    expect shop.merge(entry, strip, 12).status() == 200
-    expect shop.merge(entry, strip, 12).status() == 404
+    expect shop.merge(entry, dozen, 12).status() == 200
+    expect shop.merge(entry, dozen, 12).status() == 404
   })
 }
 
 // ## Previews
 
-// Returns Shampoo's sealed single, and its strip of twelve that may be opened.
-fn add_shampoo() -> (Int, Int) {
-  shampoo = add_product("Shampoo")
-  (single, strip) = (add_pack(shampoo, 1), add_pack(shampoo, 12, is_sealed: false))
-  _ = (add_label(single, "111", 2, 2), add_label(strip, "222", 30, 28))
-  (single, strip)
-}
-
 test "a preview shows a helper's price of 0, so the owner can correct it before she merges" {
-  with_server(() => {
-    (_, strip) = add_shampoo()
+  with_shampoo(() => {
     raju = shop.add_helper("Raju")
     added = raju.post("/entries", shop.entry_body("222", 32, 0))
-    entry = shop.Entry { id: added.int_at("id"), pack_id: added.int_at("pack_id") }
+    entry = shop.Entry.from_reply(added)
 
     expect shop.preview(entry, strip, 12).body
       == `{"pack":{"pieces":12,"is_sealed":false,"is_new":false},`
@@ -287,8 +279,7 @@ test "a preview shows a helper's price of 0, so the owner can correct it before 
 }
 
 test "a preview shows the pack's own selling price if it has that label already" {
-  with_server(() => {
-    (single, strip) = add_shampoo()
+  with_shampoo(() => {
     entry = add_entry("222", 30, 5)
     own = `{"barcode":"222","printed_price":30.00,"selling_price":28.00,"is_new":false}`
     expect shop.preview(entry, strip, 12).json_at("label") == own
@@ -306,21 +297,17 @@ test "a preview shows the pack's own selling price if it has that label already"
 }
 
 test "a preview shows a pack that the merge would add, and doesn't add it" {
-  with_server(() => {
-    (single, _) = add_shampoo()
-    entry = add_entry("333", 48)
-    _ = shop.add_listing(shop.add_supplier("Mehta"), entry.pack_id, 10, 400)
-    _ = add_order(shop.add_customer("Mrs Shah"), entry.pack_id, 2)
+  with_blue_thing(_ => {
     before = whole_book()
 
-    expect shop.preview(entry, single, 24).body
+    expect shop.preview(blue, single, 24).body
       == `{"pack":{"pieces":24,"is_sealed":true,"is_new":true},`
         + `"label":{"barcode":"333","printed_price":48.00,"selling_price":48.00,"is_new":true},`
         + `"listings":[{"id":1,"supplier_id":1,"packs":10,"pieces":240,"cost":400.00}],`
         + `"orders":[{"id":1,"packs":48,"loose_pieces":0,"pieces":48}]}`
     expect whole_book() == before
 
-    expect shop.merge(entry, single, 24).body
+    expect shop.merge(blue, single, 24).body
       == `{"merge_id":1,"label":{"id":4,"pack_id":4,"barcode":"333","printed_price":48.00,"selling_price":48.00},`
         + `"listings":[{"id":1,"supplier_id":1,"pack_id":4,"packs":10,"pieces":240,"cost":400.00}],`
         + `"orders":[{"id":1,"packs":48,"loose_pieces":0,"pieces":48}]}`
@@ -332,8 +319,7 @@ test "a preview shows a pack that the merge would add, and doesn't add it" {
 }
 
 test "a preview's listings are in order of id, even after one has been corrected" {
-  with_server(() => {
-    (_, strip) = add_shampoo()
+  with_shampoo(() => {
     (entry, mehta) = (add_entry("333", 48), shop.add_supplier("Mehta"))
     for pack_id in [strip, entry.pack_id, strip] { _ = shop.add_listing(mehta, pack_id, 1, 20) }
     expect owner().put("/listings/1", shop.listing_body(mehta, entry.pack_id, 3, 55)).status()
@@ -347,27 +333,16 @@ test "a preview's listings are in order of id, even after one has been corrected
 
 // ## A price that's given with the merge
 
-data Book { single: Int, strip: Int, blue: shop.Entry, raju: TestClient }
-
-// The strip has a second label. Raju has typed 4 for a thing that's printed at 48, which has a
-// listing and an order.
-fn add_book() -> Book {
-  (single, strip) = add_shampoo()
-  _ = add_label(strip, "222", 32, 31)
-  raju = shop.add_helper("Raju")
-  added = raju.post(
-    "/entries",
-    `{"name":"blue thing","barcode":"333","printed_price":48,"selling_price":4}`,
-  )
-  blue = shop.Entry { id: added.int_at("id"), pack_id: added.int_at("pack_id") }
-  _ = shop.add_listing(shop.add_supplier("Mehta"), blue.pack_id, 10, 400)
-  _ = add_order(shop.add_customer("Mrs Shah"), blue.pack_id, 2)
-  Book { single, strip, blue, raju }
+// The helper has typed 4 for the blue thing, which is printed at 48. The strip has a second label.
+fn with_mistyped_price(scene: fn(TestClient)) {
+  with_blue_thing(selling: 4, raju => {
+    _ = add_label(strip, "222", 32, 31)
+    scene(raju)
+  })
 }
 
 test "a label that a merge adds sells at the given price" {
-  with_server(() => {
-    Book { single, blue, .. } = add_book()
+  with_mistyped_price(_ => {
     expect shop.preview(blue, single, 24, selling: 45).json_at("label")
       == `{"barcode":"333","printed_price":48.00,"selling_price":45.00,"is_new":true}`
     expect choices("333") == ["blue thing 1 48.00 4.00"]
@@ -384,8 +359,7 @@ test "a label that a merge adds sells at the given price" {
 test "a price that's left out or null isn't given, but one of 0 is" {
   (field, sells_at) =
     each(("", "4.00"), (`,"selling_price":null`, "4.00"), (`,"selling_price":0`, "0.00"))
-  with_server(() => {
-    Book { single, blue, .. } = add_book()
+  with_mistyped_price(_ => {
     merged =
       owner().post("/entries/{blue.id}/merge", "\{\"pack_id\":{single},\"pieces\":24{field}}")
     expect merged.json_at("label.selling_price") == sells_at
@@ -395,8 +369,7 @@ test "a price that's left out or null isn't given, but one of 0 is" {
 
 test "a label that a merge reuses keeps its id, and takes any given price" {
   (given, sells_at, loose) = each((some(Rupees(25)), "25.00", "2.08"), (none, "28.00", "2.33"))
-  with_server(() => {
-    strip = add_book().strip
+  with_mistyped_price(_ => {
     label_id = owner().get("/scan?barcode=222").int_at("choices.0.label_id")
     entry = add_entry("222", 30, 5)
     shown = shop.preview(entry, strip, 12, given)
@@ -413,8 +386,7 @@ test "a label that a merge reuses keeps its id, and takes any given price" {
 }
 
 test "the given price is for the thing that was scanned, and not for the pack that gets the orders" {
-  with_server(() => {
-    Book { strip, blue, .. } = add_book()
+  with_mistyped_price(_ => {
     expect shop.merge(blue, strip, 15, selling: 44.50).status() == 200
     expect choices("333") == ["Shampoo 15 48.00 44.50"] and counts(0) == [strip, 2, 6, 30]
     expect choices("222") == ["Shampoo 12 30.00 28.00", "Shampoo 12 32.00 31.00"]
@@ -422,8 +394,7 @@ test "the given price is for the thing that was scanned, and not for the pack th
 }
 
 test "a refused merge changes no price" {
-  with_server(() => {
-    _ = add_book()
+  with_mistyped_price(_ => {
     (box, entry) = (add_pack(1, 144), add_entry("222", 30, 5))
     _ = add_order(1, entry.pack_id, 1)
     expect conflict(entry, box, 12, selling: 25) == "fraction_of_sealed_pack"
@@ -433,8 +404,7 @@ test "a refused merge changes no price" {
 }
 
 test "a given price has to be an amount, and only the owner gives one" {
-  with_server(() => {
-    Book { single, blue, raju, .. } = add_book()
+  with_mistyped_price(raju => {
     path = "/entries/{blue.id}/merge"
     for (caller, price, status) in [
       (owner(), "-1", 400),
@@ -456,8 +426,7 @@ test "a given price has to be an amount, and only the owner gives one" {
 
 test "a preview takes a price however the merge may spell it" {
   price = each("44.5", "44.500", "4.45e1")
-  with_server(() => {
-    Book { single, blue, .. } = add_book()
+  with_mistyped_price(_ => {
     path = "/entries/{blue.id}/merge"
     shown = owner().get("{path}?pack_id={single}&pieces=24&selling_price={price}")
     merged = owner().post(path, "\{\"pack_id\":{single},\"pieces\":24,\"selling_price\":{price}}")
@@ -467,8 +436,8 @@ test "a preview takes a price however the merge may spell it" {
 
 test "a given price may equal the printed price, but not exceed it" {
   printed = Rupees(each(30, 48))  // The strip has a label at 30, and none at 48.
-  with_server(() => {
-    (strip, entry) = (add_book().strip, add_entry("222", printed, 5))
+  with_mistyped_price(_ => {
+    entry = add_entry("222", printed, 5)
     before = whole_book()
     refused = shop.merge(entry, strip, 12, selling: printed + 0.01)
     expect refused.status() == 400 and refused.text_at("code") == "above_printed_price"

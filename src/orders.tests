@@ -1,6 +1,7 @@
 import keys
 import tasks
 import server/scenarios
+import ./books { single, with_three_entries }
 import ./shop { order_body, owner, read_as, with_server, with_was }
 
 with scenarios, Keys, keys.KeyChecks = shop.secrets()
@@ -82,10 +83,8 @@ test "an order isn't lost by deleting what it names" {
 
 // ## Saves that say what was read
 
-const single = 1
-
 test "a helper who read an order before an undo and a new merge doesn't put its old count back" {
-  shop.with_three_entries((a, _, _) => {
+  with_three_entries((a, _, _) => {
     (raju, shah) = (shop.add_helper("Raju"), shop.add_customer("Mrs Shah"))
     _ = shop.add_order(shah, a.pack_id, 2)
     expect shop.merge(a, single, 1).int_at("orders.0.pieces") == 2
@@ -124,7 +123,7 @@ test "`was` is null or has both of its fields, and a new order takes none" {
 }
 
 test "`was` doesn't notice a change of customer or days" {
-  shop.with_three_entries((_, _, _) => {
+  with_three_entries((_, _, _) => {
     (shah, khan) = (shop.add_customer("Mrs Shah"), shop.add_customer("Mr Khan"))
     (raju, _) = (shop.add_helper("Raju"), shop.add_order(shah, single, 2))
     expect owner().put("/orders/1", order_body(khan, single, 2, every_days: 30)).status() == 200
@@ -137,7 +136,7 @@ test "`was` doesn't notice a change of customer or days" {
 }
 
 test "`order_changed` comes before a save's other refusals, but after a malformed body's" {
-  shop.with_three_entries((_, _, _) => {
+  with_three_entries((_, _, _) => {
     (raju, shah) = (shop.add_helper("Raju"), shop.add_customer("Mrs Shah"))
     _ = shop.add_order(shah, single, 3)
     (stale, fresh) = (read_as(single, 2), read_as(single, 3))
@@ -211,7 +210,7 @@ test "of two helpers who recount an order that both have read, only one does" {
 }
 
 test "a save with `was` that races an undo and a new merge never cuts the order" {
-  shop.with_three_entries((a, _, _) => {
+  with_three_entries((a, _, _) => {
     (raju, shah) = (shop.add_helper("Raju"), shop.add_customer("Mrs Shah"))
     _ = (shop.add_order(shah, a.pack_id, 2), shop.merge(a, single, 1))
     body = with_was(order_body(shah, single, 2, every_days: 14), read_as(single, 2))

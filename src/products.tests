@@ -3,6 +3,7 @@ import unicode
 import server/db { Schema }
 import server/scenarios { anonymous }
 import server/test_db
+import ./books
 import ./database
 import ./main
 import ./shop { owner, with_server }
@@ -73,7 +74,7 @@ test "a search in either spelling finds an earlier build's names, as they were t
 }
 
 test "a search finds entries too, in any case, and needs a mark only if it has one" {
-  shop.with_three_entries((_, _, _) => {
+  books.with_three_entries((_, _, _) => {
     for name in ["Nescafe", "Nescaf\u{e9}"] { _ = shop.add_product(name) }
     _ = shop.add_entry("444", 20, name: "cafe\u{301} sachet")
 

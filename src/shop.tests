@@ -53,6 +53,10 @@ pub fn add_label(pack_id: Int, barcode: Str, printed: Rupees, selling: Rupees) -
 
 pub data Entry { id: Int, pack_id: Int }
 
+pub fn Entry.from_reply(added: Reply) -> Entry {
+  Entry { id: added.int_at("id"), pack_id: added.int_at("pack_id") }
+}
+
 pub fn entry_body(
   barcode: Str,
   printed: Rupees,
@@ -64,27 +68,17 @@ pub fn entry_body(
   body.put("selling_price", price).finish()
 }
 
+// The owner adds it, unless a helper is given.
 pub fn add_entry(
   barcode: Str,
   printed: Rupees,
   selling: Rupees? = none,
   name: Str = "new thing",
+  helper: TestClient? = none,
 ) -> Entry {
-  added = owner().post("/entries", entry_body(barcode, printed, selling, name))
-  Entry { id: added.int_at("id"), pack_id: added.int_at("pack_id") }
-}
-
-// Shampoo has a sealed single, which is pack 1. The scene is given entries A, B and C, which have
-// barcode 333, are printed at 48, and sell at 46, 47 and 44.
-pub fn with_three_entries(scene: fn(Entry, Entry, Entry)) {
-  with_server(() => {
-    expect add_pack(add_product("Shampoo"), 1) == 1
-    scene(
-      add_entry("333", 48, 46, "A"),
-      add_entry("333", 48, 47, "B"),
-      add_entry("333", 48, 44, "C"),
-    )
-  })
+  Entry.from_reply(
+    (helper else owner()).post("/entries", entry_body(barcode, printed, selling, name))
+  )
 }
 
 pub fn add_supplier(name: Str) -> Int {

@@ -1,6 +1,7 @@
 import keys
 import tasks
-import server/scenarios { Reply, TestClient, kill, start }
+import server/scenarios { Reply, kill, start }
+import ./books { blue, mehta, shah, shampoo, single, strip, with_blue_thing }
 import ./prices { Rupees }
 import ./shop {
   add_entry, add_order, choices, ids, label_body, merge, owner, sizes, undo, whole_book,
@@ -8,31 +9,6 @@ import ./shop {
 }
 
 with scenarios, Keys, keys.KeyChecks = shop.secrets()
-
-// The ids in the book that `with_book` starts from. The entry's order and its listing are both 1.
-const shampoo = 1
-const single = 1
-const strip = 2
-const blue = shop.Entry { id: 2, pack_id: 3 }
-const shah = 1
-const mehta = 1
-
-// Shampoo has a sealed single, and a strip of 12 that may be opened. A helper, whom the scene is
-// given, has entered "blue thing". It has a listing of 10, and Mrs Shah's order for 2.
-fn with_book(scene: fn(TestClient)) {
-  with_server(() => {
-    expect shop.add_product("Shampoo") == shampoo
-    expect shop.add_pack(shampoo, 1) == single and shop.add_pack(shampoo, 12, false) == strip
-    _ = (shop.add_label(single, "111", 2, 2), shop.add_label(strip, "222", 30, 28))
-
-    raju = shop.add_helper("Raju")
-    added = raju.post("/entries", `{"name":"blue thing","barcode":"333","printed_price":48}`)
-    expect added.int_at("id") == blue.id and added.int_at("pack_id") == blue.pack_id
-    _ = shop.add_listing(shop.add_supplier("Mehta"), blue.pack_id, 10, 400)
-    _ = add_order(shop.add_customer("Mrs Shah"), blue.pack_id, 2)
-    scene(raju)
-  })
-}
 
 // Returns each order's id, pack and whole packs.
 fn all_orders() -> List<Text> {
@@ -42,7 +18,7 @@ fn all_orders() -> List<Text> {
 // ## The entry, its orders and its listings
 
 test "an undo answers with the entry, orders and listings as their own lists showed them" {
-  with_book(_ => {
+  with_blue_thing(_ => {
     _ = add_order(shah, blue.pack_id, 5, every_days: 30)
     expect owner().put("/products/{blue.id}", `{"name":"blue strip"}`).status() == 200
     entry = owner().get("/entries").json_at("items.0")
@@ -58,7 +34,7 @@ test "an undo answers with the entry, orders and listings as their own lists sho
 }
 
 test "an undo leaves the orders and listings that have been corrected, added or deleted" {
-  with_book(raju => {
+  with_blue_thing(raju => {
     khan = shop.add_customer("Mr Khan")
     khans = add_order(khan, blue.pack_id, 3)
     hostels = add_order(shop.add_customer("The hostel"), blue.pack_id, 5)
@@ -77,7 +53,7 @@ test "an undo leaves the orders and listings that have been corrected, added or 
 }
 
 test "the same pieces go back however they're counted, but not from another pack" {
-  with_book(raju => {
+  with_blue_thing(raju => {
     (khan, rao) = (shop.add_customer("Mr Khan"), shop.add_supplier("Rao"))
     _ = (add_order(shah, blue.pack_id, 2), shop.add_listing(mehta, blue.pack_id, 10, 400))
     expect merge(blue, strip, 12).status() == 200
@@ -96,7 +72,7 @@ test "the same pieces go back however they're counted, but not from another pack
 }
 
 test "an undo leaves an order and a listing that a later merge has moved" {
-  shop.with_three_entries((a, b, _) => {
+  books.with_three_entries((a, b, _) => {
     _ = add_order(shop.add_customer("Mrs Shah"), a.pack_id, 2)
     _ = shop.add_listing(shop.add_supplier("Mehta"), a.pack_id, 10, 400)
     expect merge(a, single, 24).status() == 200
@@ -115,7 +91,7 @@ test "an undo leaves an order and a listing that a later merge has moved" {
 }
 
 test "a later merge that has been undone doesn't keep an order or a listing from going back" {
-  with_book(_ => {
+  with_blue_thing(_ => {
     (other, packed) = (add_entry("333", 48), merge(blue, single, 24).int_at("label.pack_id"))
     expect owner().put("/orders/1", shop.order_body(shah, other.pack_id, 2)).status() == 200
     expect owner().put("/listings/1", shop.listing_body(mehta, other.pack_id, 10, 400)).status()
@@ -129,7 +105,7 @@ test "a later merge that has been undone doesn't keep an order or a listing from
 }
 
 test "an undo doesn't touch a larger order from an earlier merge, which can still only be reduced" {
-  with_book(_ => {
+  with_blue_thing(_ => {
     older = add_order(shah, single, 1)
     expect shop.database_accepts("update regular_order set packs = 2000000 where id = {older}")
     expect merge(blue, single, 24).status() == 200 and undo(1).status() == 200
@@ -142,7 +118,7 @@ test "an undo doesn't touch a larger order from an earlier merge, which can stil
 }
 
 test "a merge can be undone after its product has been deleted, and the service restarted" {
-  with_book(_ => {
+  with_blue_thing(_ => {
     waiting = owner().get("/entries").body
     expect merge(blue, single, 24).status() == 200
     for path in ["/orders/1", "/listings/1", "/products/{shampoo}"] {
@@ -160,10 +136,10 @@ test "a merge can be undone after its product has been deleted, and the service 
 }
 
 test "an entry comes back as its helper added it, and their revoked token stays revoked" {
-  shop.with_three_entries((_, _, _) => {
+  books.with_three_entries((_, _, _) => {
     raju = shop.add_helper("Raju")
     added = raju.post("/entries", shop.entry_body("444", 20))
-    entry = shop.Entry { id: added.int_at("id"), pack_id: added.int_at("pack_id") }
+    entry = shop.Entry.from_reply(added)
     expect added.int_at("helper_id") == 1 and merge(entry, single, 24).status() == 200
     expect owner().delete("/helpers/1/token").status() == 204
 
@@ -174,7 +150,7 @@ test "an entry comes back as its helper added it, and their revoked token stays 
 }
 
 test "only the owner undoes a merge, and only once" {
-  with_book(raju => {
+  with_blue_thing(raju => {
     expect merge(blue, single, 24).status() == 200
     merged = whole_book()
     expect raju.post("/merges/1/undo", "").status() == 403 and undo(2).status() == 404
@@ -213,7 +189,7 @@ fn all_that_can_be_read() -> List<Text> {
 }
 
 test "a strip that was merged as one piece is taken back, and merged again as 24" {
-  with_book(_ => {
+  with_blue_thing(_ => {
     (rows, replies) = (whole_book(), all_that_can_be_read())
     first = merge(blue, single, 1).int_at("merge_id")
     listed = owner().get("/merges?barcode=333")
@@ -239,7 +215,7 @@ test "a strip that was merged as one piece is taken back, and merged again as 24
 }
 
 test "an undo keeps an order's new days, a listing's new cost and the label's new selling price" {
-  with_book(raju => {
+  with_blue_thing(raju => {
     merged = merge(blue, strip, 15)
     expect merged.json_at("orders") == `[{"id":1,"packs":2,"loose_pieces":6,"pieces":30}]`
     expect raju.put("/orders/1", shop.order_body(shah, strip, 2, 6, every_days: 14)).status() == 200
@@ -259,7 +235,7 @@ test "an undo keeps an order's new days, a listing's new cost and the label's ne
 test "a label that two merges share stays until both are undone" {
   (one, other, waiting) =
     each((1, 2, "blue thing 1 48.00 48.00"), (2, 1, "new thing 1 48.00 40.00"))
-  with_book(_ => {
+  with_blue_thing(_ => {
     second = add_entry("333", 48, 40)
     expect merge(blue, single, 24).status() == 200 and merge(second, single, 24).status() == 200
 
@@ -271,7 +247,7 @@ test "a label that two merges share stays until both are undone" {
 }
 
 test "a shared label's new selling price goes to the entry that it was made from, and to the last" {
-  with_book(_ => {
+  with_blue_thing(_ => {
     merged = merge(blue, single, 24)
     expect merge(add_entry("333", 48, 40), single, 24).status() == 200
     correct_label(merged, label_body("333", 48, 45))
@@ -281,7 +257,7 @@ test "a shared label's new selling price goes to the entry that it was made from
 }
 
 test "the owner's own label stays, and the entry gets its own selling price back" {
-  with_book(_ => {
+  with_blue_thing(_ => {
     merged = merge(add_entry("222", 30, 5), strip, 12)
     expect undo(merged.int_at("merge_id")).status() == 200
     expect choices("222") == ["Shampoo 12 30.00 28.00", "new thing 1 30.00 5.00"]
@@ -289,7 +265,7 @@ test "the owner's own label stays, and the entry gets its own selling price back
 }
 
 test "a label whose printed price has been corrected stays, with its pack" {
-  with_book(_ => {
+  with_blue_thing(_ => {
     correct_label(merge(blue, single, 24), label_body("333", 50, 50))
     expect ids(undo(1)) == [[1], [1], [], []] and sizes(shampoo) == [1, 12, 24]
     expect choices("333") == ["Shampoo 24 50.00 50.00", "blue thing 1 48.00 48.00"]
@@ -297,7 +273,7 @@ test "a label whose printed price has been corrected stays, with its pack" {
 }
 
 test "a label whose barcode has been corrected stays, and keeps its selling price to itself" {
-  with_book(_ => {
+  with_blue_thing(_ => {
     correct_label(merge(blue, single, 24), label_body("334", 48, 45))
     expect undo(1).status() == 200
     expect choices("334") == ["Shampoo 24 48.00 45.00"]
@@ -309,7 +285,7 @@ test "a label whose barcode has been corrected stays, and keeps its selling pric
 test "a corrected label isn't removed by the undo of a merge that reused it" {
   (printed, stays) =
     each((Rupees(50), "Shampoo 24 50.00 45.00"), (Rupees(48), "Shampoo 24 48.00 45.00"))
-  with_book(_ => {
+  with_blue_thing(_ => {
     merged = merge(blue, single, 24)
     correct_label(merged, label_body("333", 50, 45))
     expect merge(add_entry("333", 50), single, 24).json_at("label.id") == merged.json_at("label.id")
@@ -322,7 +298,7 @@ test "a corrected label isn't removed by the undo of a merge that reused it" {
 }
 
 test "a label or a pack that the owner deleted and added again is her own" {
-  with_book(_ => {
+  with_blue_thing(_ => {
     merged = merge(add_entry("444", 48), single, 24)
     expect owner().delete("/packs/{merged.int_at("label.pack_id")}").status() == 204
     own = shop.add_pack(shampoo, 24)
@@ -338,7 +314,7 @@ test "a label or a pack that the owner deleted and added again is her own" {
 
 test "a pack that a merge added stays while anything is on it" {
   kind = each("label", "listing", "order")
-  with_book(_ => {
+  with_blue_thing(_ => {
     added = merge(blue, single, 24).int_at("label.pack_id")
     _ = match kind {
       "label" => shop.add_label(added, "444", 50, 50)
@@ -351,7 +327,7 @@ test "a pack that a merge added stays while anything is on it" {
 }
 
 test "a pack that one merge added goes with the last of another's orders" {
-  with_book(_ => {
+  with_blue_thing(_ => {
     added = merge(add_entry("444", 24), single, 24).int_at("label.pack_id")
     expect merge(blue, added, 48).status() == 200
     expect undo(1).status() == 200 and sizes(shampoo) == [1, 12, 24, 48]
@@ -360,7 +336,7 @@ test "a pack that one merge added goes with the last of another's orders" {
 }
 
 test "an empty pack that a merge added goes only with the undo of one that put something on it" {
-  with_book(_ => {
+  with_blue_thing(_ => {
     first = merge(add_entry("444", 24), single, 24)
     added = first.int_at("label.pack_id")
     expect owner().delete("/labels/{first.int_at("label.id")}").status() == 204
@@ -373,7 +349,7 @@ test "an empty pack that a merge added goes only with the undo of one that put s
 }
 
 test "a pack that a merge added goes even if it may now be opened, and the next merge's is sealed" {
-  shop.with_three_entries((a, _, _) => {
+  books.with_three_entries((a, _, _) => {
     added = merge(a, single, 24, selling: 45).int_at("label.pack_id")
     expect owner().put("/packs/{added}", `{"is_sealed":false}`).status() == 200
     expect owner().get("/scan?barcode=333").json_at("choices.0.loose_piece_price") == "1.87"
@@ -392,7 +368,7 @@ test "a pack that a merge added goes even if it may now be opened, and the next 
 
 test "the entry waits again at its own price, unless the owner has corrected the given one" {
   (sent, waits_at) = each((none, "48.00"), (some(Rupees(45)), "48.00"), (some(Rupees(44)), "44.00"))
-  with_book(_ => {
+  with_blue_thing(_ => {
     merged = merge(blue, single, 24, selling: 45)
     if sent is some(selling) { correct_label(merged, label_body("333", 48, selling)) }
     expect undo(1).status() == 200 and choices("333") == ["blue thing 1 48.00 {waits_at}"]
@@ -417,7 +393,7 @@ test "a reused label sells at the latest given price that still stands, and at l
     ([1, 3, 4, 2], ["25.00", "0.00", "0.00", "28.00"]),
   )
 
-  with_book(_ => {
+  with_blue_thing(_ => {
     given: List<Rupees?> = [25, 0, 25, none]
     for selling in given { expect reuse_strips_label(selling).status() == 200 }
     for i, id in order { expect price_after_undo(id) == prices[i] }
@@ -427,7 +403,7 @@ test "a reused label sells at the latest given price that still stands, and at l
 test "an undo leaves a label that has been corrected, even to an earlier merge's price" {
   (first, second) = each((1, 2), (2, 1))
   (barcode, printed, selling) = each(("222", 30, 25), ("222", 22, 20), ("223", 30, 20))
-  with_book(_ => {
+  with_blue_thing(_ => {
     _ = reuse_strips_label(25)
     correct_label(reuse_strips_label(20), label_body(barcode, Rupees(printed), Rupees(selling)))
     for id in [first, second] { expect price_after_undo(id) == "{selling}.00" }
@@ -436,7 +412,7 @@ test "an undo leaves a label that has been corrected, even to an earlier merge's
 
 test "a correction between two given prices is what the label goes back to" {
   (first, second, between) = each((1, 2, "20.00"), (2, 1, "26.00"))
-  with_book(_ => {
+  with_blue_thing(_ => {
     correct_label(reuse_strips_label(25), label_body("222", 30, 26))
     _ = reuse_strips_label(20)
     expect price_after_undo(first) == between and price_after_undo(second) == "26.00"
@@ -446,7 +422,7 @@ test "a correction between two given prices is what the label goes back to" {
 test "an entry takes a correction of its label, and not the price that a later merge gave that" {
   (first, second) = each((1, 2), (2, 1))
   (given, is_corrected) = (each(none, some(Rupees(45))), each(false, true))
-  with_book(_ => {
+  with_blue_thing(_ => {
     merged = merge(blue, single, 24, given)
     if is_corrected { correct_label(merged, label_body("333", 48, 44)) }
     expect merge(add_entry("333", 48, 4), single, 24, selling: 40).status() == 200
@@ -464,7 +440,7 @@ test "an entry takes a correction of its label, and not the price that a later m
 }
 
 test "a label that outlives the merge that added it goes back to that entry's price, however low" {
-  with_book(_ => {
+  with_blue_thing(_ => {
     expect merge(add_entry("333", 48, 4), single, 24, selling: 45).status() == 200
     expect merge(blue, single, 24).status() == 200
     expect undo(1).status() == 200
@@ -493,7 +469,7 @@ type DrawnMerges = List<Drawn> where it.size <= 5
 
 test "undoing merges in any order leaves every row of the book as it was" (drawn: DrawnMerges) {
   set_time_limit(5m)
-  with_book(_ => {
+  with_blue_thing(_ => {
     entries = drawn.map(one => {
       (barcode, printed) = if one.is_known { ("222", 30) } else { ("333", 48) }
       entry = add_entry(barcode, Rupees(printed), Rupees(printed - one.discount))
@@ -531,7 +507,7 @@ test "undoing merges in any order leaves every row of the book as it was" (drawn
 // ## Races and failures
 
 test "two merges that share a label and a pack can be undone at once" {
-  with_book(_ => {
+  with_blue_thing(_ => {
     second = add_entry("333", 48, 40)
     before = whole_book()
     expect merge(blue, single, 24).status() == 200 and merge(second, single, 24).status() == 200
@@ -541,7 +517,7 @@ test "two merges that share a label and a pack can be undone at once" {
 }
 
 test "an undo doesn't take away the label that another merge is reusing just then" {
-  with_book(_ => {
+  with_blue_thing(_ => {
     second = add_entry("333", 48)
     expect merge(blue, single, 24).status() == 200
     statuses = simulate(only: [], () => tasks.map_index(2, i => {
@@ -554,7 +530,7 @@ test "an undo doesn't take away the label that another merge is reusing just the
 }
 
 test "a correction that races an undo is never overwritten" {
-  with_book(raju => {
+  with_blue_thing(raju => {
     label = merge(blue, single, 24).int_at("label.id")
     statuses = simulate(only: [], () => tasks.map_index(3, i => match i {
       0 => undo(1).status()
@@ -570,7 +546,7 @@ test "a correction that races an undo is never overwritten" {
 
 test "what's added to a pack just as an undo would remove it is kept, or else turned away" {
   is_order = each(true, false)
-  with_book(raju => {
+  with_blue_thing(raju => {
     added = merge(blue, single, 24).int_at("label.pack_id")
     statuses = simulate(only: [], () => tasks.map_index(2, i => {
       if i == 0 { return undo(1).status() }
@@ -589,7 +565,7 @@ test "what's added to a pack just as an undo would remove it is kept, or else tu
 
 test "whatever fails, an undo happens whole or not at all, and a retry gets its answer" {
   set_time_limit(5m)
-  with_book(_ => {
+  with_blue_thing(_ => {
     before = whole_book()
     expect merge(blue, single, 24).status() == 200
     merged = whole_book()
@@ -604,7 +580,7 @@ test "whatever fails, an undo happens whole or not at all, and a retry gets its 
 }
 
 test "prices that are given to one label and taken back at once leave it as it was in the end" {
-  with_book(_ => {
+  with_blue_thing(_ => {
     entries = List.filled_by(3, _ => add_entry("222", 30, 5))
     before = whole_book()
     expect merge(entries[0], strip, 12, selling: 25).status() == 200
@@ -622,7 +598,7 @@ test "prices that are given to one label and taken back at once leave it as it w
 }
 
 test "a correction that races the undo of a given price is never overwritten" {
-  with_book(_ => {
+  with_blue_thing(_ => {
     label = reuse_strips_label(25).int_at("label.id")
     statuses = simulate(only: [], () => tasks.map_index(2, i => {
       if i == 0 { return undo(1).status() }
@@ -636,7 +612,7 @@ test "a correction that races the undo of a given price is never overwritten" {
 
 test "whatever fails, a price that's given with a retried merge can be taken back" {
   set_time_limit(5m)
-  with_book(_ => {
+  with_blue_thing(_ => {
     entry = add_entry("222", 30, 5)
     before = whole_book()
     retrying = owner().with_header("idempotency-key", "k")
