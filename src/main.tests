@@ -6,7 +6,8 @@ import server/request_search
 import server/scenarios { Reply, TestClient, anonymous, kill, start }
 import server/test_db
 import server/two_worlds
-import ./shop { Entry, line, lines, owner, with_server }
+import ./harm_checks { MovedIds, merge_as_previewed, undo_without_harm }
+import ./shop { Entry, lines, owner, with_server }
 import ./prices { Rupees }
 
 with scenarios, Keys, keys.KeyChecks = shop.secrets()
@@ -104,7 +105,7 @@ data ModelListing {
 
 data ModelPack { id: Int, product_id: Int, pieces: Int }
 
-// `moved` has the entry's orders. Each was added with a listing of the same number.
+// `moved_orders` and `moved_listings` are the entry's, as they were just before the merge.
 data ModelMerge {
   id: Int,
   entry: Entry,
@@ -114,9 +115,16 @@ data ModelMerge {
   label_id: Int,
   label_pack_id: Int,
   added_label: Bool,
-  moved: List<ModelOrder>,
+  moved_orders: List<ModelOrder>,
   moved_listings: List<ModelListing>,
   is_undone: Bool = false,
+}
+
+fn ModelMerge.moved_ids(self) -> MovedIds {
+  MovedIds {
+    orders: @moved_orders.map(order => order.id),
+    listings: @moved_listings.map(listing => listing.id),
+  }
 }
 
 fn Tag.reads_like(self, other: Tag) -> Bool { @code == other.code and @printed == other.printed }
@@ -144,6 +152,7 @@ fn Model.add_label(edit self, new: ModelLabel) -> Bool {
   not is_known
 }
 
+// The order and the listing get the same id, so a correction can find both by it.
 fn Model.order_and_list(edit self, product_id: Int, pack_id: Int, pack_size: Int, packs: Int) {
   @last_number += 1
   (number, pieces) = (@last_number, packs * pack_size)
@@ -203,7 +212,7 @@ fn Model.merge(edit self, age: Age, each: Int, shelf: Shelf, given: Given?) {
     @added_packs.push(ModelPack { id: label_pack_id, product_id: shelf.product_id, pieces: each })
   }
 
-  moved = @orders.filter(order => order.pack_id == entry.pack_id)
+  moved_orders = @orders.filter(order => order.pack_id == entry.pack_id)
   moved_listings = @listings.filter(listing => listing.pack_id == entry.pack_id)
   for edit order in @orders {
     if order.pack_id != entry.pack_id { continue }
@@ -243,7 +252,7 @@ fn Model.merge(edit self, age: Age, each: Int, shelf: Shelf, given: Given?) {
     label_id,
     label_pack_id,
     added_label,
-    moved,
+    moved_orders,
     moved_listings,
   })
 }
@@ -264,7 +273,7 @@ fn Model.correct(edit self, pick: Int, correction: Correction) {
       @labels.retain(label => label.id != merge.label_id)
     }
     :delete_both => {
-      id = merge.moved.first()?.id else return
+      id = merge.moved_orders.first()?.id else return
       _ = (owner().delete("/orders/{id}"), owner().delete("/listings/{id}"))
       @orders.retain(order => order.id != id)
       @listings.retain(listing => listing.id != id)
@@ -277,7 +286,7 @@ fn Model.correct(edit self, pick: Int, correction: Correction) {
 
 // Moves the order and the listing to a new entry, whose merge puts them just where this one did.
 fn Model.merge_anew(edit self, merge: ModelMerge) {
-  was = merge.moved.first() else return
+  was = merge.moved_orders.first() else return
   if not @orders.any(order => order.id == was.id) { return }
   @enter(owner(), merge.tag, [])
   entry = copy @waiting[@waiting.size - 1]
@@ -314,7 +323,7 @@ fn Model.relabel(edit self, id: Int, tag: Tag) {
 
 // Gives the order other days and the listing another cost, if they're where the merge put them.
 fn Model.rewrite(edit self, merge: ModelMerge, extra_packs: Int) {
-  id = merge.moved.first()?.id else return
+  id = merge.moved_orders.first()?.id else return
   (pack_id, size) = (@shelf_ids[Int(merge.shelf)], merge.shelf.pieces)
   if edit @orders.first_where(order => order.id == id and order.pack_id == pack_id) is some(order)
       and order.pieces / size + extra_packs <= 1_000_000 {
@@ -344,7 +353,7 @@ fn Model.undo(edit self, pick: Int) {
   at = pick % @merges.size
   merge = copy @merges[at]
   later = @merges[at + 1..].filter(other => not other.is_undone)
-  undone = undo_without_harm(merge, later)
+  undone = undo_without_harm(merge.id, merge.moved_ids(), later.map(other => other.moved_ids()))
   if merge.is_undone {
     expect undone.status() == 409 and undone.text_at("code") == "already_undone"
     return
@@ -369,11 +378,11 @@ fn Model.undo(edit self, pick: Int) {
 fn Model.take_back(edit self, merge: ModelMerge, later: [ModelMerge], undone: Reply) {
   var orders = List<Int>(), listings = List<Int>()
   var left_orders = List<Int>(), left_listings = List<Int>()
-  for was in merge.moved {
+  for was in merge.moved_orders {
     if edit @orders.first_where(order => order.id == was.id) is some(order) {
       if order.pack_id == @shelf_ids[Int(merge.shelf)]
           and order.pieces == was.pieces * merge.each
-          and not later.any(other => other.moved.any(its => its.id == was.id)) {
+          and not later.any(other => other.moved_orders.any(its => its.id == was.id)) {
         order.pack_id = was.pack_id
         order.pieces = was.pieces
         orders.push(was.id)
@@ -419,42 +428,6 @@ fn Model.take_label_back(edit self, merge: ModelMerge) {
   expect @add_label(ModelLabel { product_id: merge.entry.id, pieces: 1, tag })
 }
 
-fn offered_prices() -> List<Text> {
-  Code.all.flat_map(code => {
-    scanned = owner().get("/scan?barcode={code.name}")
-    if scanned.status() == 404 { return List<Text>() }
-    lines(scanned, "choices", ["printed_price"]).map(price => "{code.name} {price}")
-  })
-}
-
-// Whatever the rules make of it, an undo loses no order, listing or printed price, and changes no
-// order or listing that its merge didn't move, or that a later merge that still stands has moved.
-fn undo_without_harm(merge: ModelMerge, later: [ModelMerge]) -> Reply {
-  (before, prices) = (orders_and_listings(), offered_prices())
-  undone = shop.undo(merge.id)
-  (after, still_offered) = (orders_and_listings(), offered_prices())
-
-  expect prices.all(price => still_offered.has(price))
-  expect after.map(row => row[0]) == before.map(row => row[0])
-  for i, row in after {
-    if row == before[i] { continue }
-    expect merge.has_moved(row[0]) and not later.any(other => other.has_moved(row[0]))
-  }
-
-  undone
-}
-
-// Each row begins with a name, such as "order 1".
-fn orders_and_listings() -> List<List<Text?>> {
-  test_db.rows("select 'order ' || id, * from regular_order order by id")
-    + test_db.rows("select 'listing ' || id, * from listing order by id")
-}
-
-fn ModelMerge.has_moved(self, name: Text?) -> Bool {
-  @moved.any(was => name == "order {was.id}")
-    or @moved_listings.any(was => name == "listing {was.id}")
-}
-
 fn Model.toggle_seal(edit self, shelf: Shelf) {
   (pack_id, seals) = (@shelf_ids[Int(shelf)], not @is_sealed[Int(shelf)])
   is_refused =
@@ -462,68 +435,6 @@ fn Model.toggle_seal(edit self, shelf: Shelf) {
   reply = owner().put("/packs/{pack_id}", json.object().put("is_sealed", seals).finish())
   expect reply.status() == if is_refused { 409 } else { 200 }
   if not is_refused { @is_sealed[Int(shelf)] = seals }
-}
-
-fn all_labels() -> List<List<Text?>> { test_db.rows("select * from label order by id") }
-
-// Whatever the rules make of it, a merge changes no label but its own, and a scan offers that at
-// any price that was given.
-fn merge_without_harm(entry: Entry, pack_id: Int, each: Int, selling: Rupees?) -> Reply {
-  before = all_labels()
-  merged = shop.merge(entry, pack_id, each, selling)
-  if merged.status() != 200 { return merged }
-
-  own = merged.json_at("label.id")
-  expect all_labels().all(row => before.has(row) or row[0] == own)
-  if selling is some(price) {
-    scanned = owner().get("/scan?barcode={merged.text_at("label.barcode")}")
-    expect lines(scanned, "choices", ["label_id", "selling_price"]).has("{own} {price}")
-  }
-
-  merged
-}
-
-// Previews a merge and then makes it, and expects the book to be left just as the preview showed.
-fn merge_as_previewed(
-  entry: Entry,
-  product_id: Int,
-  pack_id: Int,
-  each: Int,
-  selling: Rupees?,
-) -> Reply {
-  (book, before) = (shop.whole_book(), owner().get("/products/{product_id}"))
-  shown = shop.preview(entry, pack_id, each, selling)
-  expect shop.whole_book() == book
-
-  merged = merge_without_harm(entry, pack_id, each, selling)
-  expect shown.status() == merged.status()
-  if merged.status() != 200 {
-    expect shown.body == merged.body and shop.whole_book() == book
-    return merged
-  }
-
-  after = owner().get("/products/{product_id}")
-  for (part, list) in [("pack", "packs"), ("label", "labels")] {
-    added = after.int_at("{list}.size") - before.int_at("{list}.size")
-    expect added == if shown.json_at("{part}.is_new") == "true" { 1 } else { 0 }
-  }
-
-  labeled = merged.int_at("label.pack_id")
-  (pack, label) = (["pieces", "is_sealed"], ["barcode", "printed_price", "selling_price"])
-  expect lines(after, "packs", ["id"] + pack).has("{labeled} {line(shown, "pack", pack)}")
-  expect lines(after, "labels", ["pack_id"] + label).has("{labeled} {line(shown, "label", label)}")
-  expect line(merged, "label", label) == line(shown, "label", label)
-
-  for (list, saved_on, fields) in [
-    ("listings", labeled, ["id", "supplier_id", "packs", "pieces", "cost"][..]),
-    ("orders", pack_id, ["id", "packs", "loose_pieces", "pieces"][..]),
-  ] {
-    saved = lines(owner().get("/{list}?pack_id={saved_on}"), "items", fields)
-    expect lines(shown, list, fields) == lines(merged, list, fields)
-    expect lines(shown, list, fields).all(item => saved.has(item))
-  }
-
-  merged
 }
 
 fn Model.compare(self) {
@@ -535,11 +446,7 @@ fn Model.compare(self) {
   expect lines(owner().get("/merges"), "items", [
     "id", "entry_id", "pack_id", "pieces", "is_undone",
   ]) == @merges.map(m => "{m.id} {m.entry.id} {@shelf_ids[Int(m.shelf)]} {m.each} {m.is_undone}")
-  for product_id in [1, 2] {
-    expect lines(owner().get("/products/{product_id}"), "packs", ["pieces"])
-      == @sizes(product_id).map(size => "{size}")
-  }
-
+  for product_id in [1, 2] { expect shop.sizes(product_id) == @sizes(product_id) }
   for code in Code.all { @compare_scan(code) }
 }
 
