@@ -50,3 +50,13 @@ pub fn with_three_entries(scene: fn(Entry, Entry, Entry)) {
     )
   })
 }
+
+// Merges the entry as 24 singles, and returns the merge's id.
+pub fn merge_as_24(entry: Entry, selling: Rupees? = none) -> Int {
+  shop.merge(entry, single, 24, selling).int_at("merge_id")
+}
+
+pub fn choices_after_undo(merge_id: Int) -> List<Text> {
+  expect shop.undo(merge_id).status() == 200
+  shop.choices("333")
+}

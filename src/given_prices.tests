@@ -1,25 +1,11 @@
 // What a label that several merges share sells at, and what their entries wait at.
 import keys
-import server/db { Schema }
 import server/scenarios
-import server/test_db
-import ./books { shampoo, single, with_three_entries }
-import ./database
-import ./main
+import ./books { choices_after_undo, merge_as_24, shampoo, single, with_three_entries }
 import ./prices { Rupees }
 import ./shop { Entry, choices, owner, sizes }
 
 with scenarios, Keys, keys.KeyChecks = shop.secrets()
-
-// Merges the entry as 24 singles, and returns the merge's id.
-fn merge(entry: Entry, selling: Rupees? = none) -> Int {
-  shop.merge(entry, single, 24, selling).int_at("merge_id")
-}
-
-fn choices_after_undo(merge_id: Int) -> List<Text> {
-  expect shop.undo(merge_id).status() == 200
-  choices("333")
-}
 
 // These are all on the pack of 24.
 fn label_ids() -> List<Int> {
@@ -35,16 +21,16 @@ fn correct(selling: Rupees, printed: Rupees = 48) {
 
 test "an undo takes back the price of the merge that added a shared label" {
   with_three_entries((a, b, _) => {
-    _ = (merge(a, 4.50), merge(b))
+    _ = (merge_as_24(a, 4.50), merge_as_24(b))
     expect choices_after_undo(1) == ["Shampoo 24 48.00 46.00", "A 1 48.00 46.00", "C 1 48.00 44.00"]
-    _ = merge(a)
+    _ = merge_as_24(a)
     expect choices("333") == ["Shampoo 24 48.00 46.00", "C 1 48.00 44.00"]
   })
 }
 
 test "an undone price doesn't come back once its entry has been merged again" {
   with_three_entries((a, b, _) => {
-    _ = (merge(a, 4.50), merge(b, 45), choices_after_undo(1), merge(a))
+    _ = (merge_as_24(a, 4.50), merge_as_24(b, 45), choices_after_undo(1), merge_as_24(a))
     expect choices("333") == ["Shampoo 24 48.00 45.00", "C 1 48.00 44.00"]
     expect choices_after_undo(2) == ["Shampoo 24 48.00 46.00", "B 1 48.00 47.00", "C 1 48.00 44.00"]
   })
@@ -52,7 +38,7 @@ test "an undone price doesn't come back once its entry has been merged again" {
 
 test "an undone price doesn't come back with the undo of a later one" {
   with_three_entries((a, b, c) => {
-    _ = (merge(a, 4.50), merge(b), merge(c, 45))
+    _ = (merge_as_24(a, 4.50), merge_as_24(b), merge_as_24(c, 45))
     expect choices_after_undo(1) == ["Shampoo 24 48.00 45.00", "A 1 48.00 46.00"]
     expect choices_after_undo(3) == ["Shampoo 24 48.00 46.00", "A 1 48.00 46.00", "C 1 48.00 44.00"]
     expect choices_after_undo(2) == ["A 1 48.00 46.00", "B 1 48.00 47.00", "C 1 48.00 44.00"]
@@ -64,7 +50,7 @@ test "an undone price doesn't come back with the undo of a later one" {
 
 test "a correction outlasts the price of the merge that added a shared label" {
   with_three_entries((a, b, _) => {
-    _ = (merge(a, 4.50), merge(b))
+    _ = (merge_as_24(a, 4.50), merge_as_24(b))
     correct(43)
     expect choices_after_undo(1) == ["Shampoo 24 48.00 43.00", "A 1 48.00 43.00", "C 1 48.00 44.00"]
   })
@@ -72,7 +58,7 @@ test "a correction outlasts the price of the merge that added a shared label" {
 
 test "a removed label's correction goes to the entry, even if another merge added the label" {
   with_three_entries((a, b, _) => {
-    _ = (merge(a), merge(b), choices_after_undo(1))
+    _ = (merge_as_24(a), merge_as_24(b), choices_after_undo(1))
     correct(45)
     expect shop.undo(2).json_at("entry.selling_price") == "45.00"
     expect choices("333") == ["A 1 48.00 46.00", "B 1 48.00 45.00", "C 1 48.00 44.00"]
@@ -82,9 +68,9 @@ test "a removed label's correction goes to the entry, even if another merge adde
 
 test "only the entry whose undo removes the label takes its correction, and not a later given price" {
   with_three_entries((a, b, c) => {
-    _ = (merge(a), merge(b), choices_after_undo(1))
+    _ = (merge_as_24(a), merge_as_24(b), choices_after_undo(1))
     correct(45)
-    _ = merge(c, 40)
+    _ = merge_as_24(c, 40)
     expect choices_after_undo(2) == ["Shampoo 24 48.00 40.00", "A 1 48.00 46.00", "B 1 48.00 47.00"]
     expect choices_after_undo(3) == ["A 1 48.00 46.00", "B 1 48.00 47.00", "C 1 48.00 45.00"]
   })
@@ -92,12 +78,13 @@ test "only the entry whose undo removes the label takes its correction, and not 
 
 test "an entry takes a correction that was made before its merge, if the undo removes the label" {
   with_three_entries((a, _, _) => {
-    _ = merge(a)
+    _ = merge_as_24(a)
     correct(46, printed: 50)
     expect choices_after_undo(1)
       == ["Shampoo 24 50.00 46.00", "A 1 48.00 46.00", "B 1 48.00 47.00", "C 1 48.00 44.00"]
     correct(45)
-    expect choices_after_undo(merge(a)) == ["A 1 48.00 45.00", "B 1 48.00 47.00", "C 1 48.00 44.00"]
+    expect choices_after_undo(merge_as_24(a))
+      == ["A 1 48.00 45.00", "B 1 48.00 47.00", "C 1 48.00 44.00"]
     expect sizes(shampoo) == [1]
   })
 }
@@ -105,7 +92,7 @@ test "an entry takes a correction that was made before its merge, if the undo re
 test "a correction back to a label's first price counts, but sending it as it is doesn't" {
   (first_sent, waits_at) = each((Rupees(45), "B 1 48.00 46.00"), (Rupees(46), "B 1 48.00 47.00"))
   with_three_entries((a, b, _) => {
-    _ = (merge(a), merge(b), choices_after_undo(1))
+    _ = (merge_as_24(a), merge_as_24(b), choices_after_undo(1))
     correct(first_sent)
     correct(46)
     expect choices_after_undo(2) == ["A 1 48.00 46.00", waits_at, "C 1 48.00 44.00"]
@@ -114,7 +101,7 @@ test "a correction back to a label's first price counts, but sending it as it is
 
 test "a label that's sent with no selling price is corrected to sell at its printed price" {
   with_three_entries((a, b, _) => {
-    _ = (merge(a, 45), merge(b))
+    _ = (merge_as_24(a, 45), merge_as_24(b))
     sent = owner().put("/labels/{label_ids()[0]}", `{"barcode":"333","printed_price":48}`)
     expect sent.json_at("selling_price") == "48.00"
     expect choices_after_undo(1) == ["Shampoo 24 48.00 48.00", "A 1 48.00 48.00", "C 1 48.00 44.00"]
@@ -127,105 +114,10 @@ test "a waiting entry's correction is its own price, and no correction of the la
   with_three_entries((a, b, _) => {
     own = owner().get("/products/{b.id}").int_at("labels.0.id")
     expect owner().put("/labels/{own}", shop.label_body("333", 48, 42)).status() == 200
-    _ = (merge(b, 45), merge(a))
+    _ = (merge_as_24(b, 45), merge_as_24(a))
     expect choices_after_undo(1) == ["Shampoo 24 48.00 42.00", "B 1 48.00 42.00", "C 1 48.00 44.00"]
     expect choices_after_undo(2) == ["A 1 48.00 46.00", "B 1 48.00 42.00", "C 1 48.00 44.00"]
     expect sizes(shampoo) == [1]
-  })
-}
-
-// ## A book from an earlier build
-
-// A and then B have been merged with no price, and C waits.
-const two_merges: Sql = """
-  with
-    products as (
-      insert into product (id, name, is_counter_entry)
-      values (1, 'Shampoo', false), (4, 'C', true)),
-    packs as (
-      insert into pack (id, product_id, pieces, is_sealed)
-      values (1, 1, 1, true), (4, 4, 1, true), (setval('pack_id_seq', 5), 1, 24, true)),
-    labels as (
-      insert into label (id, pack_id, barcode, printed_price, selling_price)
-      values (3, 4, '333', 48, 44), (setval('label_id_seq', 4), 5, '333', 48, 46))
-  insert into merge_record (
-    entry_id, entry_pack_id, entry_label_id, name, barcode, printed_price, selling_price, added_at,
-    product_id, pack_id, pieces, label_id, label_pack_id, added_label, added_pack)
-  values
-    (2, 2, 1, 'A', '333', 48, 46, now(), 1, 1, 24, 4, 5, true, true),
-    (3, 3, 2, 'B', '333', 48, 47, now(), 1, 1, 24, 4, 5, false, false)
-  """
-
-// These are the rows that it wrote if A was merged at 4.50, and if B then changed 4.50 to 45.
-const a_gave_slip: Sql = "insert into given_price values (4, 1, 4.50, 4.50)"
-const b_gave_45: Sql = "insert into given_price values (4, 2, 45, 4.50)"
-const sells_at_slip: Sql = "update label set selling_price = 4.50 where id = 4"
-const sells_at_45: Sql = "update label set selling_price = 45 where id = 4"
-
-fn with_earlier_book(rows: [Sql], scene: fn()) {
-  test_db.run(main.main, database.Migrations.steps[..21], inserts: rows, scene)
-}
-
-test "the price that an earlier build added a label at can be taken back" {
-  with_earlier_book([two_merges, a_gave_slip, sells_at_slip], () => {
-    expect choices("333") == ["Shampoo 24 48.00 4.50", "C 1 48.00 44.00"]
-    expect choices_after_undo(1) == ["Shampoo 24 48.00 46.00", "A 1 48.00 46.00", "C 1 48.00 44.00"]
-    _ = merge(Entry { id: 2, pack_id: 2 })
-    expect choices("333") == ["Shampoo 24 48.00 46.00", "C 1 48.00 44.00"]
-  })
-}
-
-test "that price doesn't come back with the undo of another that the earlier build gave" {
-  with_earlier_book([two_merges, a_gave_slip, b_gave_45, sells_at_45], () => {
-    _ = merge(Entry { id: 4, pack_id: 4 })
-    expect choices_after_undo(1) == ["Shampoo 24 48.00 45.00", "A 1 48.00 46.00"]
-    expect choices_after_undo(2) == ["Shampoo 24 48.00 46.00", "A 1 48.00 46.00", "B 1 48.00 47.00"]
-    expect choices_after_undo(3) == ["A 1 48.00 46.00", "B 1 48.00 47.00", "C 1 48.00 44.00"]
-  })
-}
-
-const a_is_undone: Sql = """
-  with
-    products as (insert into product (id, name, is_counter_entry) values (2, 'A', true)),
-    packs as (insert into pack (id, product_id, pieces, is_sealed) values (2, 2, 1, true)),
-    labels as (insert into label values (1, 2, '333', 48, 46))
-  update merge_record set is_undone = true where id = 1
-  """
-
-test "a correction that an earlier build saved goes to the entry, even from under a given price" {
-  with_earlier_book(
-    [two_merges, sells_at_45, "insert into given_price values (4, 2, 45, 43)"],
-    () => {
-      expect choices_after_undo(1)
-        == ["Shampoo 24 48.00 45.00", "A 1 48.00 43.00", "C 1 48.00 44.00"]
-      expect choices_after_undo(2) == ["A 1 48.00 43.00", "B 1 48.00 43.00", "C 1 48.00 44.00"]
-    },
-  )
-}
-
-test "a price that an earlier build's undo left behind stays, and counts as a correction" {
-  with_earlier_book([two_merges, sells_at_slip, a_is_undone], () => {
-    expect choices("333") == ["Shampoo 24 48.00 4.50", "A 1 48.00 46.00", "C 1 48.00 44.00"]
-    expect choices_after_undo(2) == ["A 1 48.00 46.00", "B 1 48.00 4.50", "C 1 48.00 44.00"]
-  })
-}
-
-test "an earlier build's label that's as it was added isn't taken for a corrected one" {
-  with_earlier_book([two_merges, a_is_undone], () => {
-    expect choices_after_undo(2) == ["A 1 48.00 46.00", "B 1 48.00 47.00", "C 1 48.00 44.00"]
-  })
-}
-
-test "an earlier build's label that has outlived its merges was corrected, whatever its prices" {
-  with_earlier_book([two_merges, "update merge_record set is_undone = true"], () => {
-    expect choices_after_undo(merge(Entry { id: 4, pack_id: 4 })) == ["C 1 48.00 46.00"]
-  })
-}
-
-test "so was one that a merge reused while it had another printed price" {
-  with_earlier_book([two_merges, "update merge_record set printed_price = 50 where id = 2"], () => {
-    _ = (merge(Entry { id: 4, pack_id: 4 }), choices_after_undo(1), choices_after_undo(2))
-    expect choices_after_undo(3) == ["A 1 48.00 46.00", "B 1 50.00 47.00", "C 1 48.00 46.00"]
   })
 }
 

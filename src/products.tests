@@ -1,12 +1,8 @@
 import keys
 import unicode
-import server/db { Schema }
 import server/scenarios { anonymous }
-import server/test_db
 import ./books
-import ./database
-import ./main
-import ./shop { owner, with_server }
+import ./shop { names_with, owner, with_server }
 
 with scenarios, Keys, keys.KeyChecks = shop.secrets()
 
@@ -48,30 +44,6 @@ test "a product is deleted with its packs" {
 }
 
 // ## Unicode's spellings
-
-fn names_with(part: Str) -> List<Text> {
-  found = owner().get("/products?name={part.percent_encode()}")
-  shop.items(found, "items").map(item => found.text_at("{item}.name"))
-}
-
-const earlier_names: Sql = """
-  insert into product (name)
-  values ('Nescaf\u{e9}'), ('Nescafe\u{301} Gold'), ('\u{95b}\u{940}\u{930}\u{93e}')
-  """
-
-test "a search in either spelling finds an earlier build's names, as they were typed" {
-  test_db.run(main.main, database.Migrations.steps[..21], inserts: [earlier_names], () => {
-    for part in ["caf\u{e9}", "cafe\u{301}", "nescaf", "cafe"] {
-      expect names_with(part) == ["Nescaf\u{e9}", "Nescafe\u{301} Gold"]
-    }
-
-    for part in ["\u{91c}\u{93c}\u{940}\u{930}\u{93e}", "\u{95b}\u{940}\u{930}\u{93e}"] {
-      expect names_with(part) == ["\u{95b}\u{940}\u{930}\u{93e}"]
-    }
-
-    for part in ["%", "_", "\\", "\u{ff05}", "caf\u{e8}"] { expect names_with(part).is_empty() }
-  })
-}
 
 test "a search finds entries too, in any case, and needs a mark only if it has one" {
   books.with_three_entries((_, _, _) => {

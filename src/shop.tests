@@ -167,6 +167,12 @@ pub fn choices(barcode: Str) -> List<Text> {
   })
 }
 
+// Returns the names that a search finds.
+pub fn names_with(part: Str) -> List<Text> {
+  found = owner().get("/products?name={part.percent_encode()}")
+  items(found, "items").map(item => found.text_at("{item}.name"))
+}
+
 // Returns the sizes of a product's packs.
 pub fn sizes(product_id: Int) -> List<Int> {
   ints(owner().get("/products/{product_id}"), "packs", "pieces")
