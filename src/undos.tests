@@ -1,3 +1,5 @@
+// Which rows an undo brings back, leaves and removes. Tests of what the label and the entry then
+// sell at go in undo_prices.tests.
 import keys
 import tasks
 import server/scenarios { Reply, kill, start }
@@ -13,6 +15,70 @@ with scenarios, Keys, keys.KeyChecks = shop.secrets()
 // Returns each order's id, pack and whole packs.
 fn all_orders() -> List<Text> {
   shop.lines(owner().get("/orders"), "items", ["id", "pack_id", "packs"])
+}
+
+fn correct_label(merged: Reply, body: Str) {
+  expect owner().put("/labels/{merged.int_at("label.id")}", body).status() == 200
+}
+
+// ## A whole undo
+
+fn all_that_can_be_read() -> List<Text> {
+  [
+    "/products",
+    "/products/{shampoo}",
+    "/products/{blue.id}",
+    "/entries",
+    "/orders",
+    "/listings",
+    "/scan?barcode=111",
+    "/scan?barcode=222",
+    "/scan?barcode=333",
+  ].map(path => owner().get(path).body)
+}
+
+test "a strip that was merged as one piece is taken back, and merged again as 24" {
+  with_blue_thing(_ => {
+    (rows, replies) = (whole_book(), all_that_can_be_read())
+    first = merge(blue, single, 1).int_at("merge_id")
+    listed = owner().get("/merges?barcode=333")
+    expect listed.int_at("items.size") == 1 and listed.int_at("items.0.id") == first
+    expect listed.int_at("items.0.pieces") == 1 and listed.json_at("items.0.is_undone") == "false"
+    expect owner().get("/merges?barcode=111").int_at("items.size") == 0
+
+    undone = undo(first)
+    expect undone.int_at("entry.id") == blue.id and ids(undone) == [[1], [1], [], []]
+    expect undone.int_at("orders.0.packs") == 2 and undone.int_at("listings.0.packs") == 10
+    expect whole_book() == rows and all_that_can_be_read() == replies
+
+    expect merge(blue, single, 24).status() == 200 and all_orders() == ["1 {single} 48"]
+    both = owner().get("/merges")
+    expect both.int_at("items.size") == 2
+    expect both.json_at("items.0.is_undone") == "true"
+      and both.json_at("items.1.is_undone") == "false"
+
+    again = undo(first)
+    expect again.status() == 409 and again.text_at("code") == "already_undone"
+    expect all_orders() == ["1 {single} 48"]
+  })
+}
+
+test "an undo keeps an order's new days, a listing's new cost and the label's new selling price" {
+  with_blue_thing(raju => {
+    merged = merge(blue, strip, 15)
+    expect merged.json_at("orders") == `[{"id":1,"packs":2,"loose_pieces":6,"pieces":30}]`
+    expect raju.put("/orders/1", shop.order_body(shah, strip, 2, 6, every_days: 14)).status() == 200
+    cheaper = shop.listing_body(mehta, merged.int_at("label.pack_id"), 10, 380)
+    expect owner().put("/listings/1", cheaper).status() == 200
+    correct_label(merged, label_body("333", 48, 45))
+
+    undone = undo(1)
+    expect undone.json_at("orders")
+      == `[{"id":1,"customer_id":1,"pack_id":3,"packs":2,"loose_pieces":0,"pieces":2,"every_days":14}]`
+    expect undone.json_at("listings")
+      == `[{"id":1,"supplier_id":1,"pack_id":3,"packs":10,"pieces":10,"cost":380.00}]`
+    expect choices("333") == ["blue thing 1 48.00 45.00"] and sizes(shampoo) == [1, 12]
+  })
 }
 
 // ## The entry, its orders and its listings
@@ -170,68 +236,6 @@ test "only the owner undoes a merge, and only once" {
 
 // ## The label and the packs
 
-fn correct_label(merged: Reply, body: Str) {
-  expect owner().put("/labels/{merged.int_at("label.id")}", body).status() == 200
-}
-
-fn all_that_can_be_read() -> List<Text> {
-  [
-    "/products",
-    "/products/{shampoo}",
-    "/products/{blue.id}",
-    "/entries",
-    "/orders",
-    "/listings",
-    "/scan?barcode=111",
-    "/scan?barcode=222",
-    "/scan?barcode=333",
-  ].map(path => owner().get(path).body)
-}
-
-test "a strip that was merged as one piece is taken back, and merged again as 24" {
-  with_blue_thing(_ => {
-    (rows, replies) = (whole_book(), all_that_can_be_read())
-    first = merge(blue, single, 1).int_at("merge_id")
-    listed = owner().get("/merges?barcode=333")
-    expect listed.int_at("items.size") == 1 and listed.int_at("items.0.id") == first
-    expect listed.int_at("items.0.pieces") == 1 and listed.json_at("items.0.is_undone") == "false"
-    expect owner().get("/merges?barcode=111").int_at("items.size") == 0
-
-    undone = undo(first)
-    expect undone.int_at("entry.id") == blue.id and ids(undone) == [[1], [1], [], []]
-    expect undone.int_at("orders.0.packs") == 2 and undone.int_at("listings.0.packs") == 10
-    expect whole_book() == rows and all_that_can_be_read() == replies
-
-    expect merge(blue, single, 24).status() == 200 and all_orders() == ["1 {single} 48"]
-    both = owner().get("/merges")
-    expect both.int_at("items.size") == 2
-    expect both.json_at("items.0.is_undone") == "true"
-      and both.json_at("items.1.is_undone") == "false"
-
-    again = undo(first)
-    expect again.status() == 409 and again.text_at("code") == "already_undone"
-    expect all_orders() == ["1 {single} 48"]
-  })
-}
-
-test "an undo keeps an order's new days, a listing's new cost and the label's new selling price" {
-  with_blue_thing(raju => {
-    merged = merge(blue, strip, 15)
-    expect merged.json_at("orders") == `[{"id":1,"packs":2,"loose_pieces":6,"pieces":30}]`
-    expect raju.put("/orders/1", shop.order_body(shah, strip, 2, 6, every_days: 14)).status() == 200
-    cheaper = shop.listing_body(mehta, merged.int_at("label.pack_id"), 10, 380)
-    expect owner().put("/listings/1", cheaper).status() == 200
-    correct_label(merged, label_body("333", 48, 45))
-
-    undone = undo(1)
-    expect undone.json_at("orders")
-      == `[{"id":1,"customer_id":1,"pack_id":3,"packs":2,"loose_pieces":0,"pieces":2,"every_days":14}]`
-    expect undone.json_at("listings")
-      == `[{"id":1,"supplier_id":1,"pack_id":3,"packs":10,"pieces":10,"cost":380.00}]`
-    expect choices("333") == ["blue thing 1 48.00 45.00"] and sizes(shampoo) == [1, 12]
-  })
-}
-
 test "a label that two merges share stays until both are undone" {
   (one, other, waiting) =
     each((1, 2, "blue thing 1 48.00 48.00"), (2, 1, "new thing 1 48.00 40.00"))
@@ -243,24 +247,6 @@ test "a label that two merges share stays until both are undone" {
     expect undo(other).status() == 200
       and choices("333") == ["blue thing 1 48.00 48.00", "new thing 1 48.00 40.00"]
     expect sizes(shampoo) == [1, 12]
-  })
-}
-
-test "a shared label's new selling price goes to the entry that it was made from, and to the last" {
-  with_blue_thing(_ => {
-    merged = merge(blue, single, 24)
-    expect merge(add_entry("333", 48, 40), single, 24).status() == 200
-    correct_label(merged, label_body("333", 48, 45))
-    expect undo(1).json_at("entry.selling_price") == "45.00"
-    expect undo(2).json_at("entry.selling_price") == "45.00"
-  })
-}
-
-test "the owner's own label stays, and the entry gets its own selling price back" {
-  with_blue_thing(_ => {
-    merged = merge(add_entry("222", 30, 5), strip, 12)
-    expect undo(merged.int_at("merge_id")).status() == 200
-    expect choices("222") == ["Shampoo 12 30.00 28.00", "new thing 1 30.00 5.00"]
   })
 }
 
@@ -361,90 +347,6 @@ test "a pack that a merge added goes even if it may now be opened, and the next 
     scanned = owner().get("/scan?barcode=333")
     expect scanned.json_at("choices.0.is_sealed") == "true"
     expect not scanned.contains("loose_piece_price")
-  })
-}
-
-// ## Prices that were given with merges
-
-test "the entry waits again at its own price, unless the owner has corrected the given one" {
-  (sent, waits_at) = each((none, "48.00"), (some(Rupees(45)), "48.00"), (some(Rupees(44)), "44.00"))
-  with_blue_thing(_ => {
-    merged = merge(blue, single, 24, selling: 45)
-    if sent is some(selling) { correct_label(merged, label_body("333", 48, selling)) }
-    expect undo(1).status() == 200 and choices("333") == ["blue thing 1 48.00 {waits_at}"]
-  })
-}
-
-// Merges an entry that repeats the strip's label, which starts by selling at 28.
-fn reuse_strips_label(selling: Rupees?) -> Reply {
-  merge(add_entry("222", 30, 5), strip, 12, selling)
-}
-
-// Undoes such a merge, and returns what the label then sells at.
-fn price_after_undo(merge_id: Int) -> Text {
-  expect undo(merge_id).json_at("entry.selling_price") == "5.00"
-  owner().get("/products/{shampoo}").json_at("labels.1.selling_price")
-}
-
-test "a reused label sells at the latest given price that still stands, and at last at its own" {
-  (order, prices) = each(
-    ([4, 3, 2, 1], ["25.00", "0.00", "25.00", "28.00"]),
-    ([1, 2, 3, 4], ["25.00", "25.00", "28.00", "28.00"]),
-    ([1, 3, 4, 2], ["25.00", "0.00", "0.00", "28.00"]),
-  )
-
-  with_blue_thing(_ => {
-    given: List<Rupees?> = [25, 0, 25, none]
-    for selling in given { expect reuse_strips_label(selling).status() == 200 }
-    for i, id in order { expect price_after_undo(id) == prices[i] }
-  })
-}
-
-test "an undo leaves a label that has been corrected, even to an earlier merge's price" {
-  (first, second) = each((1, 2), (2, 1))
-  (barcode, printed, selling) = each(("222", 30, 25), ("222", 22, 20), ("223", 30, 20))
-  with_blue_thing(_ => {
-    _ = reuse_strips_label(25)
-    correct_label(reuse_strips_label(20), label_body(barcode, Rupees(printed), Rupees(selling)))
-    for id in [first, second] { expect price_after_undo(id) == "{selling}.00" }
-  })
-}
-
-test "a correction between two given prices is what the label goes back to" {
-  (first, second, between) = each((1, 2, "20.00"), (2, 1, "26.00"))
-  with_blue_thing(_ => {
-    correct_label(reuse_strips_label(25), label_body("222", 30, 26))
-    _ = reuse_strips_label(20)
-    expect price_after_undo(first) == between and price_after_undo(second) == "26.00"
-  })
-}
-
-test "an entry takes a correction of its label, and not the price that a later merge gave that" {
-  (first, second) = each((1, 2), (2, 1))
-  (given, is_corrected) = (each(none, some(Rupees(45))), each(false, true))
-  with_blue_thing(_ => {
-    merged = merge(blue, single, 24, given)
-    if is_corrected { correct_label(merged, label_body("333", 48, 44)) }
-    expect merge(add_entry("333", 48, 4), single, 24, selling: 40).status() == 200
-
-    expect undo(first).status() == 200 and undo(second).status() == 200
-    waiting = if is_corrected { "blue thing 1 48.00 44.00" } else { "blue thing 1 48.00 48.00" }
-    other = if is_corrected and second == 2 {
-      "new thing 1 48.00 44.00"
-    } else {
-      "new thing 1 48.00 4.00"
-    }
-
-    expect choices("333") == [waiting, other]
-  })
-}
-
-test "a label that outlives the merge that added it goes back to that entry's price, however low" {
-  with_blue_thing(_ => {
-    expect merge(add_entry("333", 48, 4), single, 24, selling: 45).status() == 200
-    expect merge(blue, single, 24).status() == 200
-    expect undo(1).status() == 200
-      and choices("333") == ["Shampoo 24 48.00 4.00", "new thing 1 48.00 4.00"]
   })
 }
 
@@ -576,51 +478,5 @@ test "whatever fails, an undo happens whole or not at all, and a retry gets its 
     expect after == before or after == merged
     expect ids(retrying.post("/merges/1/undo", "")) == [[1], [1], [], []]
     expect whole_book() == before
-  })
-}
-
-test "prices that are given to one label and taken back at once leave it as it was in the end" {
-  with_blue_thing(_ => {
-    entries = List.filled_by(3, _ => add_entry("222", 30, 5))
-    before = whole_book()
-    expect merge(entries[0], strip, 12, selling: 25).status() == 200
-    replies = simulate(only: [], () => tasks.map_index(3, i => {
-      if i == 0 { undo(1) } else { merge(entries[i], strip, 12, selling: Rupees(20 + i)) }
-    }))
-
-    expect replies.all(reply => reply.status() == 200)
-    [earlier, later] =
-      replies[1..].sorted_by(reply => reply.int_at("merge_id")) else panic("there are two merges")
-    expect choices("222")[0] == "Shampoo 12 30.00 {later.json_at("label.selling_price")}"
-    expect price_after_undo(later.int_at("merge_id")) == earlier.json_at("label.selling_price")
-    expect undo(earlier.int_at("merge_id")).status() == 200 and whole_book() == before
-  })
-}
-
-test "a correction that races the undo of a given price is never overwritten" {
-  with_blue_thing(_ => {
-    label = reuse_strips_label(25).int_at("label.id")
-    statuses = simulate(only: [], () => tasks.map_index(2, i => {
-      if i == 0 { return undo(1).status() }
-      owner().put("/labels/{label}", label_body("222", 26, 25)).status()
-    }))
-
-    expect statuses == [200, 200]
-      and choices("222") == ["Shampoo 12 26.00 25.00", "new thing 1 30.00 5.00"]
-  })
-}
-
-test "whatever fails, a price that's given with a retried merge can be taken back" {
-  set_time_limit(5m)
-  with_blue_thing(_ => {
-    entry = add_entry("222", 30, 5)
-    before = whole_book()
-    retrying = owner().with_header("idempotency-key", "k")
-    (path, body) = ("/entries/{entry.id}/merge", shop.merge_body(strip, 12, selling: 25))
-
-    _ = simulate(() => retrying.post(path, body))
-    merge_id = retrying.post(path, body).int_at("merge_id")
-    expect choices("222") == ["Shampoo 12 30.00 25.00"]
-    expect undo(merge_id).status() == 200 and whole_book() == before
   })
 }

@@ -1,5 +1,6 @@
-// What a label that several merges share sells at, and what their entries wait at.
+// What a label and its entries sell at after an undo. Each test starts from entries A, B and C.
 import keys
+import tasks
 import server/scenarios
 import ./books { choices_after_undo, merge_as_24, shampoo, single, with_three_entries }
 import ./prices { Rupees }
@@ -12,9 +13,9 @@ fn label_ids() -> List<Int> {
   shop.ints(owner().get("/products/{shampoo}"), "labels", "id")
 }
 
-fn correct(selling: Rupees, printed: Rupees = 48) {
+fn correct(selling: Rupees, printed: Rupees = 48, barcode: Str = "333") {
   id = label_ids()[0]
-  expect owner().put("/labels/{id}", shop.label_body("333", printed, selling)).status() == 200
+  expect owner().put("/labels/{id}", shop.label_body(barcode, printed, selling)).status() == 200
 }
 
 // ## Given prices
@@ -46,7 +47,49 @@ test "an undone price doesn't come back with the undo of a later one" {
   })
 }
 
+test "a label that outlives the merge that added it goes back to that entry's price, however low" {
+  with_three_entries((a, _, _) => {
+    _ = (merge_as_24(shop.add_entry("333", 48, 4, "D"), 45), merge_as_24(a))
+    expect choices_after_undo(1)
+      == ["Shampoo 24 48.00 4.00", "B 1 48.00 47.00", "C 1 48.00 44.00", "D 1 48.00 4.00"]
+  })
+}
+
 // ## Corrections
+
+test "the entry waits again at its own price, unless the owner has corrected the given one" {
+  (sent, waits_at) = each((none, "46.00"), (some(Rupees(45)), "46.00"), (some(Rupees(43)), "43.00"))
+  with_three_entries((a, _, _) => {
+    _ = merge_as_24(a, 45)
+    if sent is some(selling) { correct(selling) }
+    expect choices_after_undo(1) == ["A 1 48.00 {waits_at}", "B 1 48.00 47.00", "C 1 48.00 44.00"]
+  })
+}
+
+test "a shared label's new selling price goes to the entry that it was made from, and to the last" {
+  with_three_entries((a, b, _) => {
+    _ = (merge_as_24(a), merge_as_24(b))
+    correct(45)
+    for id in [1, 2] {
+      expect shop.undo(id).json_at("entry.selling_price") == "45.00"
+    }
+  })
+}
+
+test "an entry takes a correction of its label, and not the price that a later merge gave that" {
+  (first, second) = each((1, 2), (2, 1))
+  (given, is_corrected) = (each(none, some(Rupees(45))), each(false, true))
+  with_three_entries((a, b, _) => {
+    _ = merge_as_24(a, given)
+    if is_corrected { correct(43) }
+    _ = (merge_as_24(b, 40), choices_after_undo(first))
+
+    a_waits_at = if is_corrected { "43.00" } else { "46.00" }
+    b_waits_at = if is_corrected and second == 2 { "43.00" } else { "47.00" }
+    expect choices_after_undo(second)
+      == ["A 1 48.00 {a_waits_at}", "B 1 48.00 {b_waits_at}", "C 1 48.00 44.00"]
+  })
+}
 
 test "a correction outlasts the price of the merge that added a shared label" {
   with_three_entries((a, b, _) => {
@@ -118,6 +161,118 @@ test "a waiting entry's correction is its own price, and no correction of the la
     expect choices_after_undo(1) == ["Shampoo 24 48.00 42.00", "B 1 48.00 42.00", "C 1 48.00 44.00"]
     expect choices_after_undo(2) == ["A 1 48.00 46.00", "B 1 48.00 42.00", "C 1 48.00 44.00"]
     expect sizes(shampoo) == [1]
+  })
+}
+
+// ## A label of the owner's own
+
+// Each merge reuses this label, which starts by selling at 28.
+fn add_own_label() {
+  _ = shop.add_label(shop.add_pack(shampoo, 24), "333", 48, 28)
+}
+
+// Undoes a merge that reused it, and returns what it then sells at. The entry has to wait at the
+// price that it was entered with.
+fn price_after_undo(merge_id: Int) -> Text {
+  entry = shop.line(shop.undo(merge_id), "entry", ["name", "selling_price"])
+  expect entry is `"A" 46.00` | `"B" 47.00` | `"C" 44.00` | `"D" 5.00`
+  owner().get("/products/{shampoo}").json_at("labels.0.selling_price")
+}
+
+test "the owner's own label stays, and the entry gets its own selling price back" {
+  with_three_entries((a, _, _) => {
+    add_own_label()
+    expect choices_after_undo(merge_as_24(a))
+      == ["Shampoo 24 48.00 28.00", "A 1 48.00 46.00", "B 1 48.00 47.00", "C 1 48.00 44.00"]
+  })
+}
+
+test "a reused label sells at the latest given price that still stands, and at last at its own" {
+  (order, prices) = each(
+    ([4, 3, 2, 1], ["25.00", "0.00", "25.00", "28.00"]),
+    ([1, 2, 3, 4], ["25.00", "25.00", "28.00", "28.00"]),
+    ([1, 3, 4, 2], ["25.00", "0.00", "0.00", "28.00"]),
+  )
+
+  with_three_entries((a, b, c) => {
+    add_own_label()
+    d = shop.add_entry("333", 48, 5, "D")
+    _ = (merge_as_24(a, 25), merge_as_24(b, 0), merge_as_24(c, 25), merge_as_24(d))
+    for i, id in order { expect price_after_undo(id) == prices[i] }
+  })
+}
+
+test "an undo leaves a label that has been corrected, even to an earlier merge's price" {
+  (first, second) = each((1, 2), (2, 1))
+  (barcode, printed, selling) = each(("333", 48, 25), ("333", 22, 20), ("334", 48, 20))
+  with_three_entries((a, b, _) => {
+    add_own_label()
+    _ = (merge_as_24(a, 25), merge_as_24(b, 20))
+    correct(Rupees(selling), Rupees(printed), barcode)
+    for id in [first, second] { expect price_after_undo(id) == "{selling}.00" }
+  })
+}
+
+test "a correction between two given prices is what the label goes back to" {
+  (first, second, between) = each((1, 2, "20.00"), (2, 1, "26.00"))
+  with_three_entries((a, b, _) => {
+    add_own_label()
+    _ = merge_as_24(a, 25)
+    correct(26)
+    _ = merge_as_24(b, 20)
+    expect price_after_undo(first) == between and price_after_undo(second) == "26.00"
+  })
+}
+
+// ## Races and failures
+
+test "prices that are given to one label and taken back at once leave it as it was in the end" {
+  with_three_entries((a, b, c) => {
+    add_own_label()
+    before = shop.whole_book()
+    _ = merge_as_24(a, 25)
+    replies = simulate(only: [], () => tasks.map_index(3, i => match i {
+      0 => shop.undo(1)
+      1 => shop.merge(b, single, 24, selling: 21)
+      else => shop.merge(c, single, 24, selling: 22)
+    }))
+
+    expect replies.all(reply => reply.status() == 200)
+    [earlier, later] =
+      replies[1..].sorted_by(reply => reply.int_at("merge_id")) else panic("there are two merges")
+    expect choices("333")[0] == "Shampoo 24 48.00 {later.json_at("label.selling_price")}"
+    expect price_after_undo(later.int_at("merge_id")) == earlier.json_at("label.selling_price")
+    expect shop.undo(earlier.int_at("merge_id")).status() == 200 and shop.whole_book() == before
+  })
+}
+
+test "a correction that races the undo of a given price is never overwritten" {
+  with_three_entries((a, _, _) => {
+    add_own_label()
+    label = shop.merge(a, single, 24, selling: 25).int_at("label.id")
+    statuses = simulate(only: [], () => tasks.map_index(2, i => {
+      if i == 0 { return shop.undo(1).status() }
+      owner().put("/labels/{label}", shop.label_body("333", 26, 25)).status()
+    }))
+
+    expect statuses == [200, 200]
+    expect choices("333")
+      == ["Shampoo 24 26.00 25.00", "A 1 48.00 46.00", "B 1 48.00 47.00", "C 1 48.00 44.00"]
+  })
+}
+
+test "whatever fails, a price that's given with a retried merge can be taken back" {
+  set_time_limit(5m)
+  with_three_entries((a, _, _) => {
+    add_own_label()
+    before = shop.whole_book()
+    retrying = owner().with_header("idempotency-key", "k")
+    (path, body) = ("/entries/{a.id}/merge", shop.merge_body(single, 24, selling: 25))
+
+    _ = simulate(() => retrying.post(path, body))
+    merge_id = retrying.post(path, body).int_at("merge_id")
+    expect choices("333") == ["Shampoo 24 48.00 25.00", "B 1 48.00 47.00", "C 1 48.00 44.00"]
+    expect shop.undo(merge_id).status() == 200 and shop.whole_book() == before
   })
 }
 
