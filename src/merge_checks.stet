@@ -119,7 +119,7 @@ pub const labels: db.Step = db.step(
     """,
 )
 
-// Rules 3, 4, 12 and 13. A merge's label has the entry's barcode and printed price, and is on the
+// Rules 3, 4 and 7. A merge's label has the entry's barcode and printed price, and is on the
 // chosen product's pack of the entry's size. A merge may add that one, at the given selling price
 // or else the entry's, and change only its selling price, to the given one. It may delete only the
 // entry's label, and only once its own is there, at any price that was given.
