@@ -40,10 +40,15 @@ fn decide(
   corrected: Amount?,
 ) -> Plan {
   claim (result.fate is :removed(_)) == removes_label(merge, label, merges)
-  claim result.entry_price.printed_price == merge.price.value.printed_price
+  claim match result.fate {
+    :left => given_prices.price_without(merge.id, given) is none
+    :repriced(id, price) =>
+      id == label.id.value and given_prices.price_without(merge.id, given) == price.selling_price
+    :removed(id) => id == label.id.value
+  }
 
-  // The entry takes a correction if the label was made from the entry's own, or goes with this
-  // undo.
+  // The entry takes a correction if the label was made from its own, or goes with this undo.
+  claim result.entry_price.printed_price == merge.price.value.printed_price
   claim result.entry_price.selling_price
     == if (merge.labeled.added_label and reads_as(label, merge)) or result.fate is :removed(_) {
       corrected else merge.price.value.selling_price
