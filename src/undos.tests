@@ -7,7 +7,6 @@ import ./books { blue, mehta, shah, shampoo, single, strip, with_blue_thing }
 import ./prices { Rupees }
 import ./shop {
   add_entry, add_order, choices, ids, label_body, merge, owner, sizes, undo, whole_book,
-  with_server,
 }
 
 with scenarios, Keys, keys.KeyChecks = shop.secrets()
